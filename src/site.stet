@@ -1,0 +1,81 @@
+// A radio site, and the text file that describes one.
+
+// The most that a carrier can be if seven of them are to add up exactly in 64 bits.
+pub const max_carrier_hertz = Int.max_value() / 7
+
+pub type CarrierHertz = Int where 1 <= it <= max_carrier_hertz
+
+// Both edges belong to the band.
+pub data Passband { low: Int, high: Int } where 0 <= low <= high
+
+pub data Transmitter { name: Text, hertz: CarrierHertz }
+pub data Receiver { name: Text, band: Passband }
+pub data Site { transmitters: List<Transmitter> = [], receivers: List<Receiver> = [] }
+
+pub table Problem  | message: Str {
+  not_utf8         | "the line isn't UTF-8"
+  unknown_line     | "expected `tx NAME HERTZ` or `rx NAME LOW HIGH`"
+  unprintable_name | "the name has a control character"
+  repeated_name    | "the name is already in use"
+  not_hertz        | "a frequency must be whole hertz, in digits only"
+  too_high         | "the frequency is too high to work with exactly"
+  zero_carrier     | "a transmitter's frequency must be above 0"
+  reversed_band    | "the low edge is above the high edge"
+}
+
+pub data InvalidLine { number: Int, problem: Problem }
+
+// Adds the next line of a site's file, which may be blank or have a comment after a `#`.
+fn Site.add_line(edit self, line: [u8]) {
+  (content, _) = line.cut('#')
+  text = content.utf8() else fail Problem.not_utf8
+  match text.words().list() {
+    [] => {}
+    ["tx", name, hertz] => {
+      check_name(name)
+      if @transmitters.any(other => other.name == name) { fail Problem.repeated_name }
+      @transmitters.push(Transmitter { name, hertz: parse_carrier(hertz) })
+    }
+    ["rx", name, low, high] => {
+      check_name(name)
+      if @receivers.any(other => other.name == name) { fail Problem.repeated_name }
+      @receivers.push(Receiver { name, band: parse_band(low, high) })
+    }
+    else => fail Problem.unknown_line
+  }
+}
+
+fn check_name(name: Str) {
+  for char in name.chars {
+    if char.is_unsafe_to_print() { fail Problem.unprintable_name }
+  }
+}
+
+fn parse_hertz(digits: Str) -> Int {
+  if not digits.bytes.all(byte => byte.is_digit()) { fail Problem.not_hertz }
+  digits.parse_digits(10) else fail Problem.too_high
+}
+
+fn parse_carrier(digits: Str) -> CarrierHertz {
+  hertz = parse_hertz(digits)
+  if hertz == 0 { fail Problem.zero_carrier }
+  CarrierHertz.of(hertz) else fail Problem.too_high
+}
+
+fn parse_band(low_digits: Str, high_digits: Str) -> Passband {
+  low = parse_hertz(low_digits)
+  high = parse_hertz(high_digits)
+  if low > high { fail Problem.reversed_band }
+  Passband { low, high }
+}
+
+// Fails at the first line that's wrong, since a census of part of a site would mislead.
+pub fn parse_site(file: [u8]) -> Site {
+  byte_order_mark = "\u{feff}"
+  var site = Site {}
+  for index, line in (file.strip_prefix(byte_order_mark) else file).split('\n').list() {
+    site.add_line(line) catch problem { fail InvalidLine { number: index + 1, problem } }
+  }
+
+  site
+}

@@ -1,0 +1,64 @@
+test "a site has transmitters, receivers, comments and blank lines" {
+  file = "\u{feff}# Hilltop\r\ntx A 150\r\n\r\n rx A\t0 20  # shares a name\ntx B 150\nrx Süd 7 7"
+  expect parse_site(file) == Site {
+    transmitters: [Transmitter { name: "A", hertz: 150 }, Transmitter { name: "B", hertz: 150 }],
+    receivers: [
+      Receiver { name: "A", band: Passband { low: 0, high: 20 } },
+      Receiver { name: "Süd", band: Passband { low: 7, high: 7 } },
+    ],
+  }
+}
+
+expect parse_site("") == Site {}
+
+// Returns what's wrong with a line that follows a transmitter and a receiver.
+fn problem_with(line: Str) -> Problem? {
+  _ = parse_site("tx A 1\nrx R 1 2\n{line}\n") catch invalid {
+    expect invalid.number == 3
+    return invalid.problem
+  }
+
+  none
+}
+
+test problem_with {
+  "tx B"                       => :unknown_line
+  "tx B 1 2"                   => :unknown_line
+  "rx S 1"                     => :unknown_line
+  "TX B 1"                     => :unknown_line
+  "tx B 1\rtx C 2"             => :unknown_line
+  "tx B\u{1b} 1"               => :unprintable_name
+  "rx S\u{202e} 1 2"           => :unprintable_name
+  "tx A 2"                     => :repeated_name
+  "rx R 3 4"                   => :repeated_name
+  "tx B 146.52"                => :not_hertz
+  "tx B -5"                    => :not_hertz
+  "rx S -1 5"                  => :not_hertz
+  "rx S 1 5k"                  => :not_hertz
+  "tx B 0"                     => :zero_carrier
+  "rx S 5 4"                   => :reversed_band
+  "tx B 1317624576693539401"   => none
+  "tx B 1317624576693539402"   => :too_high
+  "rx S 0 9223372036854775807" => none
+  "rx S 0 9223372036854775808" => :too_high
+}
+
+test "only a comment may be in another encoding" {
+  expect parse_site(concat(["tx A 1 # ", [u8(0xfc)]])).transmitters.size == 1
+  expect parse_site(concat(["tx ", [u8(0xfc)], " 1"])) fails InvalidLine {
+    number: 1,
+    problem: :not_utf8,
+  }
+}
+
+test "any frequencies read back as they were written" (
+  carriers: List<CarrierHertz>,
+  bands: List<Passband>,
+) {
+  var file = ""
+  for index, hertz in carriers { file.add("tx T{index} {hertz}\n") }
+  for index, band in bands { file.add("rx R{index} {band.low} {band.high}\n") }
+  site = parse_site(file)
+  expect site.transmitters.map(transmitter => transmitter.hertz) == carriers
+  expect site.receivers.map(receiver => receiver.band) == bands
+}
