@@ -1,0 +1,55 @@
+// Products, and the one way in which each is spelled.
+//
+// A product of order k is spelled as k steps, each of which adds or subtracts one carrier, so
+// 2A - B is [+A, +A, -B]. Three rules leave a vector and its negation just one spelling between
+// them: the steps are sorted, no carrier is both added and subtracted, and the first step adds.
+//
+// The spellings form a tree, in which a product's parent is the same without its last step.
+
+pub const max_order = 7
+
+pub type Order = Int where 1 <= it <= max_order
+
+// Step 2c adds carrier c, and step 2c + 1 subtracts it.
+pub type Step = Size
+
+pub fn carrier_of(step: Step) -> Size { step / 2 }
+
+pub fn adds(step: Step) -> Bool { step % 2 == 0 }
+
+// Says whether `next` may come straight after `last` in a spelling.
+pub fn may_follow(last: Step, next: Step) -> Bool {
+  next == last or carrier_of(next) > carrier_of(last)
+}
+
+// Returns what each step adds to a product's frequency.
+pub fn step_hertz(carriers: [Int]) -> List<Int> {
+  List.filled_by(2 * carriers.size, step => {
+    if adds(step) { carriers[carrier_of(step)] } else { -carriers[carrier_of(step)] }
+  })
+}
+
+pub data Term { carrier: Size, coefficient: Int }
+
+// Returns the coefficients that aren't zero, in the order of their carriers.
+pub fn terms(product: [Step]) -> List<Term> {
+  product.chunks_by(step => step).map(run => Term {
+    carrier: carrier_of(run[0]),
+    coefficient: if adds(run[0]) { run.size } else { -run.size },
+  })
+}
+
+test may_follow {
+  2, 2 => true   // +B +B
+  3, 3 => true   // -B -B
+  2, 3 => false  // +B -B cancels.
+  3, 2 => false
+  2, 4 => true
+  3, 5 => true
+  2, 1 => false  // +B -A isn't sorted.
+}
+
+expect step_hertz([10, 30]) == [10, -10, 30, -30]
+
+expect terms([0, 0, 5])
+  == [Term { carrier: 0, coefficient: 2 }, Term { carrier: 2, coefficient: -1 }]
