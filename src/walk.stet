@@ -1,0 +1,46 @@
+// Enumerates the products in one share, and counts those that land in a receiver.
+import ./product { Order, Step, may_follow, step_hertz }
+import ./site { Passband, Site }
+import ./split { Share }
+import ./tally { Tally }
+
+// What every share's walk needs to know of the site.
+pub type Survey { carrier_count: Size, step_hertz: List<Int>, bands: List<Passband> }
+
+pub fn Survey.new(site: Site) -> Survey {
+  Survey {
+    carrier_count: site.transmitters.size,
+    step_hertz: step_hertz(site.transmitters.map(transmitter => transmitter.hertz)),
+    bands: site.receivers.map(receiver => receiver.band),
+  }
+}
+
+pub fn Survey.empty_tally(self) -> Tally { Tally.new(@carrier_count, @bands.size) }
+
+pub fn Survey.count_share(self, share: Share) -> Tally {
+  var tally = @empty_tally(), product = copy share.stem
+  @walk(edit product, share.stem.sum(step => @step_hertz[step]), share.top_order, edit tally)
+  tally
+}
+
+// Counts `product`, whose steps add up to `sum`, and its descendants up to `top_order`.
+fn Survey.walk(self, edit product: List<Step>, sum: Int, top_order: Order, edit tally: Tally) {
+  tally.examined += 1
+  @record(product, sum.abs(), edit tally)
+  if product.size == top_order { return }
+
+  last = product[product.size - 1]
+  for step in last..@step_hertz.size {
+    if not may_follow(last, step) { continue }
+    product.push(step)
+    @walk(edit product, sum + @step_hertz[step], top_order, edit tally)
+    product.pop()
+  }
+}
+
+fn Survey.record(self, product: [Step], hertz: Int, edit tally: Tally) {
+  if hertz == 0 { return }
+  for receiver, band in @bands {
+    if band.low <= hertz <= band.high { tally.receivers[receiver].record(product) }
+  }
+}

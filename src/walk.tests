@@ -1,0 +1,53 @@
+import ./model { CrowdedSite, site_of }
+import ./site { CarrierHertz, max_carrier_hertz }
+import ./split { split }
+
+fn count_in_turn(site: Site, depth: Order = 1) -> Tally {
+  survey = Survey.new(site)
+  var total = survey.empty_tally()
+  for share in split(site.transmitters.size, depth) { total.absorb(survey.count_share(share)) }
+  total
+}
+
+test "a crowded site's counts are the model's, however the work is split" (
+  crowded: CrowdedSite,
+  depth: Order,
+) {
+  site = crowded.site()
+  expect count_in_turn(site, depth) == model.census(site)
+}
+
+type FewCarriers = List<CarrierHertz> where it.size <= 3
+type FewBands = List<Passband> where it.size <= 4
+
+test "the counts are the model's at any frequencies" (carriers: FewCarriers, bands: FewBands) {
+  site = site_of(carriers, bands.map(band => (band.low, band.high)))
+  expect count_in_turn(site) == model.census(site)
+}
+
+// Returns how many products of each order land in the band.
+fn by_order(carriers: [Int], low: Int, high: Int) -> [Int; 7] {
+  count_in_turn(site_of(carriers, [(low, high)])).receivers[0].by_order
+}
+
+test "both edges are in the band, and a hertz beyond them isn't" {
+  carriers = [150_000_000, 151_000_000]  // 2A - B is at 149 MHz.
+  expect by_order(carriers, 149_000_000, 149_000_010) == [0, 0, 1, 0, 0, 0, 0]
+  expect by_order(carriers, 148_999_990, 149_000_000) == [0, 0, 1, 0, 0, 0, 0]
+  expect by_order(carriers, 149_000_001, 149_000_010) == [0; 7]
+  expect by_order(carriers, 148_999_990, 148_999_999) == [0; 7]
+}
+
+test "A - B and B - A are one product, whichever is higher" {
+  expect by_order(each([150, 151], [151, 150]), 1, 1) == [0, 1, 0, 0, 0, 0, 0]
+}
+
+test "a product at zero frequency isn't counted, even in a band that starts there" {
+  expect by_order([100, 100, 200], 0, 99) == [0; 7]
+}
+
+test "the highest frequencies are exact" {
+  top = max_carrier_hertz
+  expect by_order([top, top - 1], 7 * top, 7 * top) == [0, 0, 0, 0, 0, 0, 1]
+  expect by_order([top, top - 1], 1, 2) == [0, 1, 0, 1, 0, 0, 0]
+}
