@@ -1,0 +1,94 @@
+// Runs a census in tasks. One task owns the tally and deals out the shares. Each of the others
+// calls it for a share, counts that on a helper thread, and brings the counts with its next call.
+import cores
+import tasks
+import server/mailbox
+import ./product { Order }
+import ./site { Site }
+import ./split { Share, split }
+import ./tally { Tally }
+import ./walk { Survey }
+
+pub type TaskCount = Int where it >= 1
+
+pub data Plan {
+  task_count: TaskCount,  // These are the enumerating tasks, so the tallying one is extra.
+  // With n carriers, 2 makes about n² shares. With dozens, none has more than a few percent of the
+  // work, and their counts are still cheap to add up.
+  split_depth: Order = 2,
+}
+
+// The census was canceled before every share was counted.
+pub data Interrupted {}
+
+data Counted { share: Size, tally: Tally }
+
+// A call brings the counts of the caller's last share, if it had one. The reply is its next share,
+// or none if they've all been dealt.
+shared port Tallier = mailbox.Mailbox<Counted?, Size?>
+
+type Ledger { dealt: Size, is_tallied: List<Bool>, total: Tally }
+
+fn Ledger.deal(edit self) -> Size? {
+  if @dealt == @is_tallied.size { return none }
+  @dealt += 1
+  @dealt - 1
+}
+
+fn Ledger.enter(edit self, counted: Counted) {
+  require not @is_tallied[counted.share]
+
+  @is_tallied[counted.share] = true
+  @total.absorb(counted.tally)
+}
+
+pub fn take_census(site: Site, plan: Plan) -> Tally {
+  take_watched_census(site, plan, _ => {})
+}
+
+// The tallying task shows `watch` its total each time that it has added a share.
+fn take_watched_census(site: Site, plan: Plan, watch: fn(Tally)) -> Tally {
+  survey = Survey.new(site)
+  shares = split(site.transmitters.size, plan.split_depth)
+  var ledger = Ledger {
+    dealt: 0,
+    is_tallied: List.filled(shares.size, false),
+    total: survey.empty_tally(),
+  }
+
+  with Tallier = mailbox.new() {
+    tasks.cancel_when(
+      () => run_tallier(edit ledger, watch),
+      () => tasks.each_index(
+        min(plan.task_count, shares.size),
+        _ => run_enumerator(survey, shares),
+      ),
+    )
+  }
+
+  if ledger.is_tallied.has(false) { fail Interrupted {} }
+  ledger.total
+}
+
+fn run_tallier(edit ledger: Ledger, watch: fn(Tally)) {
+  mailbox.serve(Tallier, request => {
+    if request is some(counted) {
+      ledger.enter(counted)
+      watch(ledger.total)
+    }
+
+    ledger.deal()
+  })
+}
+
+// If it's canceled, this just stops, and the ledger shows whether a share is missing. It never
+// calls again after a failure, since the failed call may have been tallied.
+fn run_enumerator(survey: Survey, shares: [Share]) {
+  var counted: Counted? = none
+  loop {
+    next = mailbox.call(Tallier, counted) catch _ { return }
+    share = next else return
+    tally = cores.compute(() => survey.count_share(shares[share])) else return
+    counted = Counted { share, tally }
+  }
+}
