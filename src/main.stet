@@ -1,19 +1,25 @@
-// census [FILE]
+// census [--tasks N] [FILE]
 //
 // Reads a radio site, and reports the intermodulation products that land in each receiver.
 import cli
+import cores
 import io
 import system
+import ./census { Plan, TaskCount, take_census }
+import ./report { report }
 import ./site { Site, parse_site }
 
 // Counts the intermodulation products, up to seventh order, that land in each receiver.
 // FILE, or else standard input, has lines of `tx NAME HERTZ` and `rx NAME LOW HIGH`.
-data Options { file: cli.File? }
+data Options {
+  file: cli.File?,
+  tasks: TaskCount?,  // how many tasks share the work (default: one for each core)
+}
 
-Options is cli.Cli { file as "FILE" }
+Options is cli.Cli { file as "FILE", tasks as "-t --tasks N" }
 
-// The ways that a run can fail. Each one holds the message for the user.
-type Failure = invalid_site(Text) | read_failed(Text) | write_failed(Text)
+// The ways that a run can fail. A Text is the message for the user.
+type Failure = invalid_site(Text) | read_failed(Text) | write_failed(Text) | interrupted
 
 fn read_site(file: cli.File?) -> Site {
   contents = io.reader_or_stdin(file?.path()).read_all() catch e { fail Failure.read_failed("{e}") }
@@ -25,7 +31,9 @@ fn read_site(file: cli.File?) -> Site {
 
 fn run(options: Options) {
   site = read_site(options.file)
-  output = "{site.transmitters.size} transmitters, {site.receivers.size} receivers\n"
+  plan = Plan { task_count: options.tasks else cores.count() }
+  tally = take_census(site, plan) catch _ { fail Failure.interrupted }
+  output = report(site, tally)
   io.with_stdout(add => add(output)) catch e {
     fail Failure.write_failed("the output is incomplete: {e.text()}")
   }
@@ -43,6 +51,7 @@ fn main() -> u8 {
       :invalid_site(message) => report_error(1, message)
       :read_failed(message) => report_error(2, message)
       :write_failed(message) => report_error(3, message)
+      :interrupted => report_error(4, "the census was interrupted")
     }
   }
 

@@ -8,11 +8,60 @@ fn with_tool(scene: fn()) {
   scenarios.run(main, autostart: false, files: [("pair", pair)], scene)
 }
 
+const pair_report = """
+  Examined 56 products of 2 transmitters, up to order 7.
+
+  Receiver R, 148,990,000 to 149,010,000 Hz: 1 product
+    order     1  2  3  4  5  6  7  total
+    products  0  0  1  0  0  0  0      1
+    with A    0  0  1  0  0  0  0      1
+    with B    0  0  1  0  0  0  0      1
+
+  """
+
 test "the site comes from a file or from standard input" with scenarios {
   with_tool(() => {
-    expected = CommandResult { stdout: "2 transmitters, 1 receivers\n" }
+    expected = CommandResult { stdout: pair_report }
     expect run_command("pair") == expected
     expect run_command("", input: pair) == expected
+  })
+}
+
+test "the number of tasks doesn't change the report, and can't be 0" with scenarios {
+  with_tool(() => {
+    for count in [1, 3, 1000] {
+      expect run_command("--tasks {count} pair") == CommandResult { stdout: pair_report }
+    }
+
+    refused = run_command("--tasks 0 pair")
+    expect refused.exit_code == 2 and refused.stdout == "" and refused.stderr.contains("--tasks")
+  })
+}
+
+test "a carrier that takes no part has no row, and a clear receiver has no table" with scenarios {
+  site = "tx A 1000\ntx B 1000003\nrx Harmonics 1000 3000\nrx Clear 1 2\n"
+  expected = """
+    Examined 56 products of 2 transmitters, up to order 7.
+
+    Receiver Harmonics, 1,000 to 3,000 Hz: 3 products
+      order     1  2  3  4  5  6  7  total
+      products  1  1  1  0  0  0  0      3
+      with A    1  1  1  0  0  0  0      3
+
+    Receiver Clear, 1 to 2 Hz: 0 products
+
+    """
+  with_tool(() => {
+    expect run_command("", input: site) == CommandResult { stdout: expected }
+  })
+}
+
+test "a site may have no transmitters, or no receivers" with scenarios {
+  with_tool(() => {
+    expect run_command("", input: "rx R 0 9").stdout
+      == "Examined 0 products of 0 transmitters, up to order 7.\n\nReceiver R, 0 to 9 Hz: 0 products\n"
+    expect run_command("", input: "tx A 9").stdout
+      == "Examined 7 products of 1 transmitter, up to order 7.\n"
   })
 }
 

@@ -22,6 +22,8 @@ fn add_shares(edit shares: List<Share>, stem: List<Step>, carrier_count: Size, d
   shares.push(Share { stem, top_order: stem.size })
   last = stem[stem.size - 1]
   for step in last..2 * carrier_count {
-    if may_follow(last, step) { add_shares(edit shares, stem + [step], carrier_count, depth) }
+    if may_follow(last, step) {
+      add_shares(edit shares, copy stem + [step], carrier_count, depth)
+    }
   }
 }

@@ -1,0 +1,47 @@
+// Words a finished census for its reader.
+import unicode
+import ./product { max_order }
+import ./site { Receiver, Site }
+import ./tally { ByOrder, Landings, Tally }
+
+pub fn report(site: Site, tally: Tally) -> Text {
+  transmitters = site.transmitters.size.with_noun("transmitter", "transmitters")
+  var text = "Examined {products(tally.examined)} of {transmitters}, up to order {max_order}.\n"
+  for index, receiver in site.receivers {
+    text.add("\n{receiver_section(site, receiver, tally.receivers[index])}")
+  }
+
+  text
+}
+
+fn products(count: Int) -> Text { count.with_noun("product", "products") }
+
+fn receiver_section(site: Site, receiver: Receiver, landings: Landings) -> Text {
+  total = landings.by_order.sum()
+  band = "{receiver.band.low.with_commas()} to {receiver.band.high.with_commas()} Hz"
+  heading = "Receiver {receiver.name}, {band}: {products(total)}\n"
+  if total == 0 { heading } else { heading + counts_table(site, landings) }
+}
+
+fn counts_table(site: Site, landings: Landings) -> Text {
+  var rows: List<List<Text>> = [
+    ["order"] + List.filled_by(max_order, index => "{index + 1}") + ["total"],
+    counts_row("products", landings.by_order),
+  ]
+
+  for carrier, counts in landings.by_carrier {
+    if counts.sum() > 0 {
+      rows.push(counts_row("with {site.transmitters[carrier].name}", counts))
+    }
+  }
+
+  indent(unicode.format_table(rows, [unicode.Align.left] + List.filled(max_order + 1, :right)))
+}
+
+fn counts_row(label: Str, counts: ByOrder) -> List<Text> {
+  var row: List<Text> = [label]
+  for count in counts { row.push(count.with_commas()) }
+  row + [counts.sum().with_commas()]
+}
+
+fn indent(text: Str) -> Text { text.lines().map(line => "  {line}\n").join("") }
