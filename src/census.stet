@@ -42,13 +42,14 @@ fn Ledger.enter(edit self, counted: Counted) {
   @total.absorb(counted.tally)
 }
 
-pub fn take_census(site: Site, plan: Plan) -> Tally {
-  take_watched_census(site, plan, _ => {})
+// Each receiver's shortlist keeps up to `list_limit` products.
+pub fn take_census(site: Site, list_limit: Int, plan: Plan) -> Tally {
+  take_watched_census(site, list_limit, plan, _ => {})
 }
 
 // The tallying task shows `watch` its total each time that it has added a share.
-fn take_watched_census(site: Site, plan: Plan, watch: fn(Tally)) -> Tally {
-  survey = Survey.new(site)
+fn take_watched_census(site: Site, list_limit: Int, plan: Plan, watch: fn(Tally)) -> Tally {
+  survey = Survey.new(site, list_limit)
   shares = split(site.transmitters.size, plan.split_depth)
   var ledger = Ledger {
     dealt: 0,

@@ -1,4 +1,4 @@
-// census [--tasks N] [FILE]
+// census [--list N] [--tasks N] [FILE]
 //
 // Reads a radio site, and reports the intermodulation products that land in each receiver.
 import cli
@@ -13,10 +13,15 @@ import ./site { Site, parse_site }
 // FILE, or else standard input, has lines of `tx NAME HERTZ` and `rx NAME LOW HIGH`.
 data Options {
   file: cli.File?,
-  tasks: TaskCount?,  // how many tasks share the work (default: one for each core)
+  list: ListLimit = 10,  // how many of each receiver's lowest-order products to spell out
+  tasks: TaskCount?,     // how many tasks share the work (default: one for each core)
 }
 
-Options is cli.Cli { file as "FILE", tasks as "-t --tasks N" }
+Options is cli.Cli {
+  file as "FILE", list as "-l --list N", tasks as "-t --tasks N"
+}
+
+type ListLimit = Int where it >= 0
 
 // The ways that a run can fail. A Text is the message for the user.
 type Failure = invalid_site(Text) | read_failed(Text) | write_failed(Text) | interrupted
@@ -32,7 +37,7 @@ fn read_site(file: cli.File?) -> Site {
 fn run(options: Options) {
   site = read_site(options.file)
   plan = Plan { task_count: options.tasks else cores.count() }
-  tally = take_census(site, plan) catch _ { fail Failure.interrupted }
+  tally = take_census(site, options.list, plan) catch _ { fail Failure.interrupted }
   output = report(site, tally)
   io.with_stdout(add => add(output)) catch e {
     fail Failure.write_failed("the output is incomplete: {e.text()}")

@@ -17,6 +17,8 @@ const pair_report = """
     with A    0  0  1  0  0  0  0      1
     with B    0  0  1  0  0  0  0      1
 
+    order 3  149,000,000 Hz  2*A - B
+
   """
 
 test "the site comes from a file or from standard input" with scenarios {
@@ -48,11 +50,42 @@ test "a carrier that takes no part has no row, and a clear receiver has no table
       products  1  1  1  0  0  0  0      3
       with A    1  1  1  0  0  0  0      3
 
+      order 1  1,000 Hz  A
+      order 2  2,000 Hz  2*A
+      order 3  3,000 Hz  3*A
+
     Receiver Clear, 1 to 2 Hz: 0 products
 
     """
   with_tool(() => {
     expect run_command("", input: site) == CommandResult { stdout: expected }
+  })
+}
+
+test "--list limits the products that are spelled out, and not the counts" with scenarios {
+  site = "tx A 100\ntx B 130\ntx C 1000\nrx R 1 70\n"
+  counts = """
+    Examined 287 products of 3 transmitters, up to order 7.
+
+    Receiver R, 1 to 70 Hz: 5 products
+      order     1  2  3  4  5  6  7  total
+      products  0  1  1  1  1  0  1      5
+      with A    0  1  1  1  1  0  1      5
+      with B    0  1  1  1  1  0  1      5
+
+    """
+  listed = """
+
+      order 2  30 Hz  B - A
+      order 3  70 Hz  2*A - B
+      order 4  60 Hz  2*B - 2*A
+      and 2 more
+
+    """
+  with_tool(() => {
+    expect run_command("--list 0", input: site) == CommandResult { stdout: counts }
+    expect run_command("--list 3", input: site) == CommandResult { stdout: counts + listed }
+    expect run_command("--list -1", input: site).exit_code == 2
   })
 }
 

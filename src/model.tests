@@ -1,6 +1,5 @@
 // A slow census in the words of SPEC.md, for tests to compare with. It calls none of the program.
-import ./site { Passband, Receiver, Site, Transmitter }
-import ./tally { Landings, Tally }
+import ./site { Passband, Site }
 
 // A coefficient for each carrier.
 pub type Vector = List<Int>
@@ -50,43 +49,29 @@ fn count_by_order(vectors: [Vector]) -> [Int; 7] {
   counts
 }
 
-fn landings_in(band: Passband, site: Site) -> Landings {
-  landed = products_in(band, site)
-  Landings {
+// Ties go by the first carrier at which two products differ: the one that adds most of it, then
+// the one that subtracts most, and then one that leaves it out.
+fn rank(vector: Vector, site: Site) -> (Int, i128, List<(Bool, Bool, Int)>) {
+  (order_of(vector), hertz_of(vector, site), vector.map(n => (n == 0, n < 0, -n.abs())))
+}
+
+pub data Findings { by_order: [Int; 7], by_carrier: List<[Int; 7]>, listed: List<(Vector, i128)> }
+pub data Census { examined: Int, receivers: List<Findings> }
+
+fn findings_in(band: Passband, site: Site, list_limit: Size) -> Findings {
+  landed = products_in(band, site).sorted_by(vector => rank(vector, site))
+  Findings {
     by_order: count_by_order(landed),
     by_carrier: List.filled_by(site.transmitters.size, carrier => {
       count_by_order(landed.filter(vector => vector[carrier] != 0))
     }),
+    listed: landed.first_items(list_limit).map(vector => (vector, hertz_of(vector, site))),
   }
 }
 
-pub fn census(site: Site) -> Tally {
-  Tally {
+pub fn census(site: Site, list_limit: Size) -> Census {
+  Census {
     examined: all_products(site.transmitters.size).size,
-    receivers: site.receivers.map(receiver => landings_in(receiver.band, site)),
+    receivers: site.receivers.map(receiver => findings_in(receiver.band, site, list_limit)),
   }
-}
-
-pub fn site_of(carriers: [Int], bands: [(Int, Int)]) -> Site {
-  var site = Site {}
-  for index, hertz in carriers {
-    site.transmitters.push(Transmitter { name: "T{index}", hertz })
-  }
-
-  for index, (low, high) in bands {
-    site.receivers.push(Receiver { name: "R{index}", band: Passband { low, high } })
-  }
-
-  site
-}
-
-// With so few frequencies, products often coincide, cancel to zero or fall on an edge.
-pub type Low = Int where 1 <= it <= 12
-pub type Edge = Int where 0 <= it <= 40
-
-pub data CrowdedSite { carriers: List<Low>, edges: List<(Edge, Edge)> }
-  where carriers.size <= 4, edges.size <= 3
-
-pub fn CrowdedSite.site(self) -> Site {
-  site_of(@carriers, @edges.map(((a, b)) => (min(a, b), max(a, b))))
 }

@@ -1,6 +1,7 @@
 // Words a finished census for its reader.
 import unicode
-import ./product { max_order }
+import ./product { max_order, terms }
+import ./shortlist { Listed }
 import ./site { Receiver, Site }
 import ./tally { ByOrder, Landings, Tally }
 
@@ -20,7 +21,8 @@ fn receiver_section(site: Site, receiver: Receiver, landings: Landings) -> Text 
   total = landings.by_order.sum()
   band = "{receiver.band.low.with_commas()} to {receiver.band.high.with_commas()} Hz"
   heading = "Receiver {receiver.name}, {band}: {products(total)}\n"
-  if total == 0 { heading } else { heading + counts_table(site, landings) }
+  if total == 0 { return heading }
+  heading + counts_table(site, landings) + product_list(site, landings.lowest.ranked(), total)
 }
 
 fn counts_table(site: Site, landings: Landings) -> Text {
@@ -42,6 +44,36 @@ fn counts_row(label: Str, counts: ByOrder) -> List<Text> {
   var row: List<Text> = [label]
   for count in counts { row.push(count.with_commas()) }
   row + [counts.sum().with_commas()]
+}
+
+fn product_list(site: Site, ranked: [Listed], total: Int) -> Text {
+  if ranked.is_empty() { return "" }
+  rows: List<List<Text>> = ranked.map(listed => [
+    "order {listed.steps.size}",
+    "{listed.sum.abs().with_commas()} Hz",
+    formula(site, listed),
+  ])
+
+  var text = unicode.format_table(rows, [:left, :right])
+  if total > ranked.size { text.add("and {(total - ranked.size).with_commas()} more\n") }
+  "\n" + indent(text)
+}
+
+// Writes a product with the sign that makes its frequency positive, and what it adds first, as in
+// `2*B - A`.
+fn formula(site: Site, listed: Listed) -> Text {
+  var added = List<Text>(), subtracted = List<Text>()
+  for term in terms(listed.steps) {
+    name = site.transmitters[term.carrier].name
+    multiple = if term.coefficient.abs() == 1 { name } else { "{term.coefficient.abs()}*{name}" }
+    if term.coefficient.sign() == listed.sum.sign() {
+      added.push(multiple)
+    } else {
+      subtracted.push(multiple)
+    }
+  }
+
+  ([added.join(" + ")] + subtracted).join(" - ")
 }
 
 fn indent(text: Str) -> Text { text.lines().map(line => "  {line}\n").join("") }

@@ -1,11 +1,5 @@
+import ./helpers { vector_of }
 import ./model
-import ./product { terms }
-
-fn vector_of(product: [Step], carrier_count: Size) -> model.Vector {
-  var vector = List.filled(carrier_count, 0)
-  for term in terms(product) { vector[term.carrier] += term.coefficient }
-  vector
-}
 
 test "cut at its last level, the tree has a share for each product" {
   carrier_count = each(0..=5)

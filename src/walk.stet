@@ -5,17 +5,23 @@ import ./split { Share }
 import ./tally { Tally }
 
 // What every share's walk needs to know of the site.
-pub type Survey { carrier_count: Size, step_hertz: List<Int>, bands: List<Passband> }
+pub type Survey {
+  carrier_count: Size,
+  step_hertz: List<Int>,
+  bands: List<Passband>,
+  list_limit: Int,
+}
 
-pub fn Survey.new(site: Site) -> Survey {
+pub fn Survey.new(site: Site, list_limit: Int) -> Survey {
   Survey {
     carrier_count: site.transmitters.size,
     step_hertz: step_hertz(site.transmitters.map(transmitter => transmitter.hertz)),
     bands: site.receivers.map(receiver => receiver.band),
+    list_limit,
   }
 }
 
-pub fn Survey.empty_tally(self) -> Tally { Tally.new(@carrier_count, @bands.size) }
+pub fn Survey.empty_tally(self) -> Tally { Tally.new(@carrier_count, @bands.size, @list_limit) }
 
 pub fn Survey.count_share(self, share: Share) -> Tally {
   var tally = @empty_tally(), product = copy share.stem
@@ -26,7 +32,7 @@ pub fn Survey.count_share(self, share: Share) -> Tally {
 // Counts `product`, whose steps add up to `sum`, and its descendants up to `top_order`.
 fn Survey.walk(self, edit product: List<Step>, sum: Int, top_order: Order, edit tally: Tally) {
   tally.examined += 1
-  @record(product, sum.abs(), edit tally)
+  @record(product, sum, edit tally)
   if product.size == top_order { return }
 
   last = product[product.size - 1]
@@ -38,9 +44,10 @@ fn Survey.walk(self, edit product: List<Step>, sum: Int, top_order: Order, edit 
   }
 }
 
-fn Survey.record(self, product: [Step], hertz: Int, edit tally: Tally) {
+fn Survey.record(self, product: [Step], sum: Int, edit tally: Tally) {
+  hertz = sum.abs()
   if hertz == 0 { return }
   for receiver, band in @bands {
-    if band.low <= hertz <= band.high { tally.receivers[receiver].record(product) }
+    if band.low <= hertz <= band.high { tally.receivers[receiver].record(product, sum) }
   }
 }

@@ -1,20 +1,22 @@
-import ./model { CrowdedSite, site_of }
+import ./helpers { CrowdedSite, as_census, site_of }
+import ./model { Census }
 import ./site { CarrierHertz, max_carrier_hertz }
 import ./split { split }
 
-fn count_in_turn(site: Site, depth: Order = 1) -> Tally {
-  survey = Survey.new(site)
+fn count_in_turn(site: Site, depth: Order = 1, list_limit: Int = 0) -> Census {
+  survey = Survey.new(site, list_limit)
   var total = survey.empty_tally()
   for share in split(site.transmitters.size, depth) { total.absorb(survey.count_share(share)) }
-  total
+  as_census(total)
 }
 
 test "a crowded site's counts are the model's, however the work is split" (
   crowded: CrowdedSite,
   depth: Order,
+  list_limit: u8,
 ) {
   site = crowded.site()
-  expect count_in_turn(site, depth) == model.census(site)
+  expect count_in_turn(site, depth, list_limit) == model.census(site, list_limit)
 }
 
 type FewCarriers = List<CarrierHertz> where it.size <= 3
@@ -22,7 +24,7 @@ type FewBands = List<Passband> where it.size <= 4
 
 test "the counts are the model's at any frequencies" (carriers: FewCarriers, bands: FewBands) {
   site = site_of(carriers, bands.map(band => (band.low, band.high)))
-  expect count_in_turn(site) == model.census(site)
+  expect count_in_turn(site, list_limit: 9) == model.census(site, 9)
 }
 
 // Returns how many products of each order land in the band.

@@ -1,0 +1,47 @@
+// Builds sites for tests, and puts the program's answers in the model's terms.
+import ./model { Census, Findings, Vector }
+import ./product { Step, terms }
+import ./site { Passband, Receiver, Site, Transmitter }
+import ./tally { Tally }
+
+pub fn vector_of(product: [Step], carrier_count: Size) -> Vector {
+  var vector = List.filled(carrier_count, 0)
+  for term in terms(product) { vector[term.carrier] += term.coefficient }
+  vector
+}
+
+pub fn as_census(tally: Tally) -> Census {
+  receivers = tally.receivers.map(landings => Findings {
+    by_order: landings.by_order,
+    by_carrier: landings.by_carrier,
+    listed: landings.lowest.ranked().map(listed => {
+      (vector_of(listed.steps, landings.by_carrier.size), i128(listed.sum.abs()))
+    }),
+  })
+
+  Census { examined: tally.examined, receivers }
+}
+
+pub fn site_of(carriers: [Int], bands: [(Int, Int)]) -> Site {
+  var site = Site {}
+  for index, hertz in carriers {
+    site.transmitters.push(Transmitter { name: "T{index}", hertz })
+  }
+
+  for index, (low, high) in bands {
+    site.receivers.push(Receiver { name: "R{index}", band: Passband { low, high } })
+  }
+
+  site
+}
+
+// With so few frequencies, products often coincide, cancel to zero or fall on an edge.
+pub type Low = Int where 1 <= it <= 12
+pub type Edge = Int where 0 <= it <= 40
+
+pub data CrowdedSite { carriers: List<Low>, edges: List<(Edge, Edge)> }
+  where carriers.size <= 4, edges.size <= 3
+
+pub fn CrowdedSite.site(self) -> Site {
+  site_of(@carriers, @edges.map(((a, b)) => (min(a, b), max(a, b))))
+}
