@@ -1,5 +1,5 @@
 import ./helpers { CrowdedSite, as_census, site_of }
-import ./model
+import ./model { Vector }
 
 type FewTasks = Int where 1 <= it <= 9
 type Shallow = Int where 1 <= it <= 4
@@ -37,4 +37,57 @@ test "a census that's canceled partway fails, and gives no partial counts" {
       if shares_tallied == last_share { stop.wake_all() }
     })
   }) fails Interrupted {}
+}
+
+// The tallying task's running total, where `always` can read it.
+shared port Watched = LatestTotal { show, has_no_repeats }
+
+type LatestTotal { receivers: List<model.Findings> = [] }
+
+fn LatestTotal.show(edit self, take receivers: List<model.Findings>) { @receivers = receivers }
+
+// When every product is listed, each one that's been counted has to be a different vector.
+fn LatestTotal.has_no_repeats(self) -> Bool {
+  @receivers.all(findings => {
+    vectors = Set.of(findings.listed.map(((vector, _)) => model.either_sign(vector)))
+    vectors.size == findings.by_order.sum()
+  })
+}
+
+// None of this site's 287 products is at zero, and its one band takes them all.
+fn open_site() -> Site { site_of([1, 15, 225], [(0, 7 * 225)]) }
+
+fn take_census_in_view(plan: Plan) -> Tally {
+  take_watched_census(open_site(), 1000, plan, total => {
+    Watched.show(as_census(total).receivers)
+    _ = tasks.sleep(1ms)  // This lets calls queue up, and a deadline come, partway through.
+  })
+}
+
+fn vectors_in(tally: Tally) -> List<Vector> {
+  as_census(tally).receivers[0].listed.map(((vector, _)) => vector).sorted()
+}
+
+test "no coefficient vector is ever tallied twice, and in the end none is missing"
+    with Watched = LatestTotal {} {
+  plan = Plan { task_count: each(2, 5), split_depth: each(1, 2, 3) }
+  tally = always(() => Watched.has_no_repeats(), () => simulate(() => take_census_in_view(plan)))
+  expect vectors_in(tally) == model.all_products(3).sorted()
+}
+
+test "a deadline at any moment gives the whole census or none, and repeats nothing"
+    with Watched = LatestTotal {} {
+  deadline = 1ms * each(0, 1, 5, 11, 12, 1000)
+  always(
+    () => Watched.has_no_repeats(),
+    () => simulate(() => {
+      tally = tasks.limit_waits(deadline, () => take_census_in_view(Plan {
+        task_count: 3,
+      })) catch Interrupted {} {
+        return
+      }
+
+      expect vectors_in(tally) == model.all_products(3).sorted()
+    }),
+  )
 }
