@@ -1,6 +1,6 @@
 import ./helpers { CrowdedSite, as_census, site_of }
 import ./model { Census }
-import ./site { CarrierHertz, max_carrier_hertz }
+import ./site { CarrierHertz, Passband, max_carrier_hertz }
 import ./split { split }
 
 fn count_in_turn(site: Site, depth: Order = 1, list_limit: Int = 0) -> Census {
