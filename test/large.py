@@ -1,0 +1,63 @@
+#!/usr/bin/env python3
+# Runs a site of three dozen transmitters through the built program, $PROGRAM, on real threads. It
+# checks the counts by another method, which multiplies polynomials and enumerates no products.
+import collections, math, os, random, re, subprocess
+
+MAX_ORDER = 7
+BASE, RASTER, CHANNELS = 150_000_000, 12_500, 60
+
+
+def vectors_by_order(carriers):
+    """For each order, maps a signed frequency to how many vectors have it."""
+    counts = [collections.Counter() for _ in range(MAX_ORDER + 1)]
+    counts[0][0] = 1
+    for hertz in carriers:
+        for order in reversed(range(MAX_ORDER)):
+            for size in range(1, MAX_ORDER - order + 1):
+                target = counts[order + size]
+                for total, count in counts[order].items():
+                    target[total + size * hertz] += count
+                    target[total - size * hertz] += count
+    return counts
+
+
+def landings(counts, low, high):
+    # Of a vector and its negation, just one has a positive frequency.
+    return [
+        sum(count for total, count in by_total.items() if total > 0 and low <= total <= high)
+        for by_total in counts[1:]
+    ]
+
+
+def row(section, label):
+    cells = re.search(rf"^  {label} (.*)$", section, re.M).group(1).split()
+    return [int(cell.replace(",", "")) for cell in cells]
+
+
+def census(site, tasks):
+    command = [os.environ["PROGRAM"], "--tasks", str(tasks)]
+    return subprocess.run(command, input=site, text=True, stdout=subprocess.PIPE, check=True).stdout
+
+
+carriers = [BASE + RASTER * channel for channel in random.Random(1).sample(range(CHANNELS), 36)]
+bands = [(0, RASTER), (BASE, BASE), (BASE, BASE + 2 * RASTER), (3 * BASE, 3 * BASE + 9 * RASTER)]
+site = "".join(f"tx T{index} {hertz}\n" for index, hertz in enumerate(carriers))
+site += "".join(f"rx R{index} {low} {high}\n" for index, (low, high) in enumerate(bands))
+
+report = census(site, 4)
+assert census(site, 500) == report, "500 tasks give another report"
+
+heading, *sections = report.split("Receiver ")
+vectors = sum(
+    2**size * math.comb(len(carriers), size) * math.comb(MAX_ORDER, size)
+    for size in range(1, MAX_ORDER + 1)
+)
+assert heading.startswith(f"Examined {vectors // 2:,} products"), heading
+assert len(sections) == len(bands)
+
+with_all, without_last = vectors_by_order(carriers), vectors_by_order(carriers[:-1])
+for section, band in zip(sections, bands):
+    expected = landings(with_all, *band)
+    assert row(section, "products") == expected + [sum(expected)], (section, expected)
+    expected = [a - b for a, b in zip(expected, landings(without_last, *band))]
+    assert row(section, "with T35") == expected + [sum(expected)], (section, expected)
