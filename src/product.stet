@@ -22,6 +22,21 @@ pub fn may_follow(last: Step, next: Step) -> Bool {
   next == last or carrier_of(next) > carrier_of(last)
 }
 
+// Says whether the steps are the spelling of a product of that many carriers.
+pub spec fn is_product(steps: [Step], carrier_count: Int) -> Bool {
+  1 <= steps.size <= 7
+    and steps[0] % 2 == 0
+    and every step in steps { step < 2 * carrier_count }
+    and every at in 1..steps.size {
+      steps[at] == steps[at - 1] or steps[at] / 2 > steps[at - 1] / 2
+    }
+}
+
+// Says whether `steps` is `stem` or one of its descendants, and has at most that order.
+pub spec fn descends(steps: [Step], stem: [Step], top_order: Int, carrier_count: Int) -> Bool {
+  is_product(steps, carrier_count) and stem.is_prefix_of(steps) and steps.size <= top_order
+}
+
 // Returns what each step adds to a product's frequency.
 pub fn step_hertz(carriers: [Int]) -> List<Int> {
   List.filled_by(2 * carriers.size, step => {
