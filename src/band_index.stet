@@ -10,12 +10,42 @@ type Shift = Int where 0 <= it <= 63
 // cell takes all the higher frequencies too.
 pub type BandIndex { pub readonly bands: List<Passband>, shift: Shift, cells: List<List<Size>> }
   where cells.size > 0
+  claim every band in @bands { band.high >> @shift < @cells.size }
+  claim every cell, positions in @cells {
+    every position: Size {
+      positions.count_of(position)
+        == Int(position < @bands.size and touches(@bands[position], cell, @shift))
+    }
+  }
+
+spec fn touches(band: Passband, cell: Int, shift: Shift) -> Bool {
+  band.low >> shift <= cell <= band.high >> shift
+}
 
 pub fn BandIndex.new(take bands: List<Passband>) -> BandIndex {
+  claim result.bands == old bands
+
   shift = choose_shift(bands)
   var cells = List.filled(cell_count(bands, shift), List<Size>())
   for position, band in bands {
-    for cell in band.low >> shift..=band.high >> shift { cells[cell].push(position) }
+    invariant every cell, positions in cells {
+      every other: Size {
+        positions.count_of(other) == Int(other < position and touches(bands[other], cell, shift))
+      }
+    }
+
+    for next in band.low >> shift..(band.high >> shift) + 1 {
+      invariant every cell, positions in cells {
+        every other: Size {
+          positions.count_of(other) == Int(
+            (other < position or (other == position and cell < next))
+              and touches(bands[other], cell, shift)
+          )
+        }
+      }
+
+      cells[next].push(position)
+    }
   }
 
   BandIndex { bands, shift, cells }
@@ -23,6 +53,11 @@ pub fn BandIndex.new(take bands: List<Passband>) -> BandIndex {
 
 // Returns the positions of some bands, which include all those that hold the frequency.
 pub inline fn BandIndex.near(self, hertz: Int) -> [Size] {
+  require hertz >= 0
+  claim every position, band in @bands {
+    if band.low <= hertz <= band.high { result.count_of(position) == 1 }
+  }
+
   @cells[min(hertz >> @shift, @cells.size - 1)]
 }
 

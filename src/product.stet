@@ -32,13 +32,41 @@ pub spec fn is_product(steps: [Step], carrier_count: Int) -> Bool {
     }
 }
 
+// The same, for a test at run time.
+pub fn is_spelling(steps: [Step], carrier_count: Size) -> Bool {
+  claim result == is_product(steps, carrier_count)
+
+  if not (1 <= steps.size <= max_order and adds(steps[0])) { return false }
+  for at in 1..steps.size {
+    if not may_follow(steps[at - 1], steps[at]) { return false }
+  }
+
+  steps.all(step => carrier_of(step) < carrier_count)
+}
+
 // Says whether `steps` is `stem` or one of its descendants, and has at most that order.
 pub spec fn descends(steps: [Step], stem: [Step], top_order: Int, carrier_count: Int) -> Bool {
   is_product(steps, carrier_count) and stem.is_prefix_of(steps) and steps.size <= top_order
 }
 
+pub spec fn involves(steps: [Step], carrier: Int) -> Bool {
+  any step in steps { step / 2 == carrier }
+}
+
+pub spec fn signed_hertz(step: Step, carriers: [Int]) -> Int {
+  hertz = carriers.get(step / 2) else 0
+  if step % 2 == 0 { hertz } else { -hertz }
+}
+
+pub spec fn sum_of(steps: [Step], carriers: [Int]) -> Int {
+  steps.sum(step => signed_hertz(step, carriers))
+}
+
 // Returns what each step adds to a product's frequency.
 pub fn step_hertz(carriers: [Int]) -> List<Int> {
+  claim result.size == 2 * carriers.size
+  claim every step, hertz in result { hertz == signed_hertz(step, carriers) }
+
   List.filled_by(2 * carriers.size, step => {
     if adds(step) { carriers[carrier_of(step)] } else { -carriers[carrier_of(step)] }
   })

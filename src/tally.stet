@@ -1,18 +1,31 @@
 // Counts of the products that have landed in each receiver.
-import ./product { Step, carrier_of, max_order }
+import ./product { Step, carrier_of, involves, is_product, max_order }
 import ./shortlist { Shortlist }
 
 // A count for each order, with order 1 at index 0.
 pub type ByOrder = [Int; max_order]
 
 // What has landed in one receiver.
-pub data Landings {
-  by_order: ByOrder,
-  by_carrier: List<ByOrder>,  // A product counts once for each carrier that takes part in it.
-  lowest: Shortlist,
+pub type Landings {
+  pub readonly by_order: ByOrder,
+  pub readonly by_carrier: List<ByOrder>,
+  pub readonly lowest: Shortlist,
+  pub readonly recorded: ProofOnly<List<List<Step>>> = proof_only([]),
 }
+  // Each product that was recorded counts once for its order, and once for each of its carriers.
+  claim every index in 0..max_order {
+    @by_order[index] == @recorded.count(steps => steps.size == index + 1)
+  }
+  claim every carrier, counts in @by_carrier {
+    every index in 0..max_order {
+      counts[index]
+        == @recorded.count(steps => steps.size == index + 1 and involves(steps, carrier))
+    }
+  }
 
 fn Landings.new(carrier_count: Size, list_limit: Int) -> Landings {
+  claim result.recorded.size == 0 and result.by_carrier.size == carrier_count
+
   Landings {
     by_order: [0; max_order],
     by_carrier: List.filled(carrier_count, [0; max_order]),
@@ -22,23 +35,37 @@ fn Landings.new(carrier_count: Size, list_limit: Int) -> Landings {
 
 // Counts a product whose steps add up to `sum`.
 pub fn Landings.record(edit self, product: [Step], sum: Int) {
-  require 1 <= product.size <= max_order
+  proved require is_product(product, @by_carrier.size)
+  claim @recorded == old @recorded + [product]
 
+  @recorded = proof_only(@recorded + [product])
   @lowest.offer(product, sum)
   @by_order[product.size - 1] += 1
   for at, step in product {
+    invariant every carrier, counts in @by_carrier {
+      every index in 0..max_order {
+        counts[index]
+          == (old @by_carrier)[carrier][index]
+            + Int(product.size == index + 1 and involves(product[..at], carrier))
+      }
+    }
+
     // A carrier's steps are next to each other, and are all the same.
     if at == 0 or step != product[at - 1] { @by_carrier[carrier_of(step)][product.size - 1] += 1 }
   }
 }
 
 fn add_counts(edit total: ByOrder, more: ByOrder) {
+  claim every index in 0..max_order { total[index] == (old total)[index] + more[index] }
+
   for index in 0..max_order { total[index] += more[index] }
 }
 
 fn Landings.absorb(edit self, other: Landings) {
   require other.by_carrier.size == @by_carrier.size
+  claim @recorded == old @recorded + other.recorded
 
+  @recorded = proof_only(@recorded + other.recorded)
   @lowest.absorb(other.lowest)
   add_counts(edit @by_order, other.by_order)
   for carrier, counts in other.by_carrier { add_counts(edit @by_carrier[carrier], counts) }
@@ -47,6 +74,10 @@ fn Landings.absorb(edit self, other: Landings) {
 pub data Tally {
   examined: Int,  // This counts every product, wherever it fell.
   receivers: List<Landings>,
+}
+
+pub spec fn Tally.times_counted(self, receiver: Int, steps: List<Step>) -> Int {
+  if @receivers.get(receiver) is some(landings) { landings.recorded.count_of(steps) } else { 0 }
 }
 
 pub fn Tally.new(carrier_count: Size, receiver_count: Size, list_limit: Int) -> Tally {
@@ -59,6 +90,9 @@ pub fn Tally.new(carrier_count: Size, receiver_count: Size, list_limit: Int) -> 
 // Adds the counts of other products of the same site.
 pub fn Tally.absorb(edit self, other: Tally) {
   require other.receivers.size == @receivers.size
+  claim every receiver, landings in @receivers {
+    landings.recorded == (old @receivers)[receiver].recorded + other.receivers[receiver].recorded
+  }
 
   @examined += other.examined
   for receiver, landings in other.receivers { @receivers[receiver].absorb(landings) }

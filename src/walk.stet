@@ -1,27 +1,53 @@
 // Enumerates the products in one share, and counts those that land in a receiver.
 import ./band_index { BandIndex }
-import ./product { Order, Step, may_follow, step_hertz }
+import ./product {
+  Order, Step, descends, is_product, is_spelling, may_follow, signed_hertz, step_hertz, sum_of,
+}
 import ./site { Site }
 import ./split { Share }
 import ./tally { Tally }
 
 // What every share's walk needs to know of the site.
-pub type Survey { carrier_count: Size, step_hertz: List<Int>, index: BandIndex, list_limit: Int }
+pub type Survey { carriers: List<Int>, step_hertz: List<Int>, index: BandIndex, list_limit: Int }
+  claim @step_hertz.size == 2 * @carriers.size
+  claim every step, hertz in @step_hertz { hertz == signed_hertz(step, @carriers) }
 
 pub fn Survey.new(site: Site, list_limit: Int) -> Survey {
-  Survey {
-    carrier_count: site.transmitters.size,
-    step_hertz: step_hertz(site.transmitters.map(transmitter => transmitter.hertz)),
-    index: BandIndex.new(site.receivers.map(receiver => receiver.band)),
-    list_limit,
-  }
+  claim result.carriers == site.transmitters.map(transmitter => transmitter.hertz)
+  claim result.index.bands == site.receivers.map(receiver => receiver.band)
+
+  carriers: List<Int> = site.transmitters.map(transmitter => transmitter.hertz)
+  index = BandIndex.new(site.receivers.map(receiver => receiver.band))
+  Survey { step_hertz: step_hertz(carriers), carriers, index, list_limit }
 }
 
 pub fn Survey.empty_tally(self) -> Tally {
-  Tally.new(@carrier_count, @index.bands.size, @list_limit)
+  Tally.new(@carriers.size, @index.bands.size, @list_limit)
+}
+
+// Says whether the product's exact frequency is in that receiver's passband, and isn't zero.
+spec fn Survey.lands(self, steps: [Step], receiver: Int) -> Bool {
+  sum = sum_of(steps, @carriers)
+  hertz = max(sum, -sum)
+  @index.bands.get(receiver) is some(band) and band.low <= hertz <= band.high and hertz != 0
+}
+
+// Says whether the tally has the right shape for this site.
+spec fn Survey.fits(self, tally: Tally) -> Bool {
+  tally.receivers.size == @index.bands.size
+    and every landings in tally.receivers { landings.by_carrier.size == @carriers.size }
 }
 
 pub fn Survey.count_share(self, share: Share) -> Tally {
+  require is_spelling(share.stem, @carriers.size)
+
+  // A receiver counts each of the share's products that lands in it once, and nothing else.
+  claim every receiver: Size, steps: List<Step> {
+    result.times_counted(receiver, steps) == Int(
+      descends(steps, share.stem, share.top_order, @carriers.size) and @lands(steps, receiver)
+    )
+  }
+
   var tally = @empty_tally(), product = copy share.stem
   @walk(edit product, share.stem.sum(step => @step_hertz[step]), share.top_order, edit tally)
   tally
@@ -29,6 +55,15 @@ pub fn Survey.count_share(self, share: Share) -> Tally {
 
 // Counts `product`, whose steps add up to `sum`, and its descendants up to `top_order`.
 fn Survey.walk(self, edit product: List<Step>, sum: Int, top_order: Order, edit tally: Tally) {
+  proved require is_product(product, @carriers.size), product.size <= top_order
+  proved require sum == sum_of(product, @carriers), @fits(tally)
+  claim product == old product and @fits(tally)
+  claim every receiver: Size, steps: List<Step> {
+    tally.times_counted(receiver, steps)
+      == (old tally).times_counted(receiver, steps)
+        + Int(descends(steps, product, top_order, @carriers.size) and @lands(steps, receiver))
+  }
+
   tally.examined += 1
   @record(product, sum, edit tally)
   if product.size == top_order { return }
@@ -36,6 +71,16 @@ fn Survey.walk(self, edit product: List<Step>, sum: Int, top_order: Order, edit 
 
   last = product[product.size - 1]
   for step in last..@step_hertz.size {
+    invariant product == old product and @fits(tally)
+    invariant every receiver: Size, steps: List<Step> {
+      tally.times_counted(receiver, steps)
+        == (old tally).times_counted(receiver, steps) + Int(
+          descends(steps, product, top_order, @carriers.size)
+            and @lands(steps, receiver)
+            and (steps.size == product.size or steps[product.size] < step)
+        )
+    }
+
     if not may_follow(last, step) { continue }
     product.push(step)
     @walk(edit product, sum + @step_hertz[step], top_order, edit tally)
@@ -46,9 +91,32 @@ fn Survey.walk(self, edit product: List<Step>, sum: Int, top_order: Order, edit 
 // Counts the children of `product`. Most products are counted here, and few of them are near any
 // band, so only those few are spelled out.
 fn Survey.walk_leaves(self, edit product: List<Step>, sum: Int, edit tally: Tally) {
+  proved require is_product(product, @carriers.size), product.size < 7
+  proved require sum == sum_of(product, @carriers), @fits(tally)
+  claim product == old product and @fits(tally)
+  claim every receiver: Size, steps: List<Step> {
+    tally.times_counted(receiver, steps)
+      == (old tally).times_counted(receiver, steps) + Int(
+        descends(steps, product, product.size + 1, @carriers.size)
+          and @lands(steps, receiver)
+          and steps.size > product.size
+      )
+  }
+
   last = product[product.size - 1]
   var examined = 0
   for step in last..@step_hertz.size {
+    invariant product == old product and @fits(tally)
+    invariant every receiver: Size, steps: List<Step> {
+      tally.times_counted(receiver, steps)
+        == (old tally).times_counted(receiver, steps) + Int(
+          descends(steps, product, product.size + 1, @carriers.size)
+            and @lands(steps, receiver)
+            and steps.size > product.size
+            and steps[product.size] < step
+        )
+    }
+
     if not may_follow(last, step) { continue }
     examined += 1
     leaf_sum = sum + @step_hertz[step]
@@ -62,9 +130,26 @@ fn Survey.walk_leaves(self, edit product: List<Step>, sum: Int, edit tally: Tall
 }
 
 inline fn Survey.record(self, product: [Step], sum: Int, edit tally: Tally) {
+  proved require is_product(product, @carriers.size)
+  proved require sum == sum_of(product, @carriers), @fits(tally)
+  claim @fits(tally)
+  claim every receiver: Size, steps: List<Step> {
+    tally.times_counted(receiver, steps)
+      == (old tally).times_counted(receiver, steps)
+        + Int(steps == product and @lands(steps, receiver))
+  }
+
   hertz = sum.abs()
   if hertz == 0 { return }
-  for receiver in @index.near(hertz) {
+  near = @index.near(hertz)
+  for at, receiver in near {
+    invariant @fits(tally)
+    invariant every other: Size, steps: List<Step> {
+      tally.times_counted(other, steps)
+        == (old tally).times_counted(other, steps)
+          + if steps == product and @lands(steps, other) { near[..at].count_of(other) } else { 0 }
+    }
+
     band = @index.bands[receiver]
     if band.low <= hertz <= band.high { tally.receivers[receiver].record(product, sum) }
   }
