@@ -23,10 +23,10 @@ pub fn may_follow(last: Step, next: Step) -> Bool {
 }
 
 // Says whether the steps are the spelling of a product of that many carriers.
-pub spec fn is_product(steps: [Step], carrier_count: Int) -> Bool {
+pub spec fn is_product(steps: [Int], carrier_count: Int) -> Bool {
   1 <= steps.size <= 7
     and steps[0] % 2 == 0
-    and every step in steps { step < 2 * carrier_count }
+    and every step in steps { 0 <= step < 2 * carrier_count }
     and every at in 1..steps.size {
       steps[at] == steps[at - 1] or steps[at] / 2 > steps[at - 1] / 2
     }
@@ -49,16 +49,16 @@ pub spec fn descends(steps: [Step], stem: [Step], top_order: Int, carrier_count:
   is_product(steps, carrier_count) and stem.is_prefix_of(steps) and steps.size <= top_order
 }
 
-pub spec fn involves(steps: [Step], carrier: Int) -> Bool {
+pub spec fn involves(steps: [Int], carrier: Int) -> Bool {
   any step in steps { step / 2 == carrier }
 }
 
-pub spec fn signed_hertz(step: Step, carriers: [Int]) -> Int {
+pub spec fn signed_hertz(step: Int, carriers: [Int]) -> Int {
   hertz = carriers.get(step / 2) else 0
   if step % 2 == 0 { hertz } else { -hertz }
 }
 
-pub spec fn sum_of(steps: [Step], carriers: [Int]) -> Int {
+pub spec fn sum_of(steps: [Int], carriers: [Int]) -> Int {
   steps.sum(step => signed_hertz(step, carriers))
 }
 

@@ -1,0 +1,87 @@
+// The smaller facts that vectors.stet's proofs use.
+part of vectors
+
+// Any two steps of a spelling are in order, and don't cancel.
+spec fn is_tidy(steps: [Int]) -> Bool {
+  every j in 0..steps.size {
+    every i in 0..j { steps[i] == steps[j] or steps[i] / 2 < steps[j] / 2 }
+  }
+}
+
+proof fn products_are_tidy(steps: [Int], carrier_count: Int) {
+  require is_product(steps, carrier_count)
+  claim is_tidy(steps)
+}
+
+// A step is there as often as its carrier's coefficient says.
+proof fn count_from_coefficient(steps: [Int], carrier: Int) {
+  require is_tidy(steps), carrier >= 0
+  claim steps.count_of(2 * carrier) == max(coefficient(steps, carrier), 0)
+  claim steps.count_of(2 * carrier + 1) == max(-coefficient(steps, carrier), 0)
+}
+
+proof fn run_counts(step: Int, count: Int, other: Int) {
+  require count >= 0
+  claim run_of(step, count).count_of(other) == if other == step { count } else { 0 }
+}
+
+proof fn steps_of_spells(vector: [Int]) {
+  claim spells(steps_of(vector), vector, 1)
+
+  if vector.last() is some(last) {
+    rest = vector[..vector.size - 1]
+    step = 2 * rest.size + Int(last < 0)
+    steps_of_spells(rest)
+    prove every carrier, n in vector { coefficient(steps_of(vector), carrier) == n } by {
+      run_counts(step, magnitude(last), 2 * carrier)
+      run_counts(step, magnitude(last), 2 * carrier + 1)
+      count_of_concat(steps_of(rest), run_of(step, magnitude(last)), 2 * carrier)
+      count_of_concat(steps_of(rest), run_of(step, magnitude(last)), 2 * carrier + 1)
+    }
+  }
+}
+
+proof fn first_signs_differ(a: [Int], b: [Int], vector: [Int]) {
+  require a.size > 0, b.size > 0, is_tidy(a), is_tidy(b)
+  require 0 <= a[0] < 2 * vector.size, 0 <= b[0] < 2 * vector.size
+  require spells(a, vector, 1), spells(b, vector, -1)
+  claim a[0] % 2 != b[0] % 2
+
+  count_from_coefficient(a, a[0] / 2)
+  count_from_coefficient(b, a[0] / 2)
+  count_from_coefficient(a, b[0] / 2)
+  count_from_coefficient(b, b[0] / 2)
+  prove a.count_of(a[0]) > 0 and b.count_of(b[0]) > 0
+  prove coefficient(a, a[0] / 2) == -coefficient(b, a[0] / 2)
+  prove coefficient(a, b[0] / 2) == -coefficient(b, b[0] / 2)
+  prove a[0] / 2 == b[0] / 2
+}
+
+proof fn steps_of_sums(vector: [Int], carriers: [Int]) {
+  claim sum_of(steps_of(vector), carriers) == weighted_sum(vector, carriers)
+
+  if vector.last() is some(last) {
+    rest = vector[..vector.size - 1]
+    steps_of_sums(rest, carriers)
+    run_sums(2 * rest.size + Int(last < 0), magnitude(last), carriers)
+  }
+}
+
+proof fn run_sums(step: Int, count: Int, carriers: [Int]) {
+  require count >= 0
+  claim sum_of(run_of(step, count), carriers) == count * signed_hertz(step, carriers)
+}
+
+proof fn same_coefficients_same_steps(a: [Int], b: [Int], vector: [Int]) {
+  require is_tidy(a), is_tidy(b), spells(a, vector, 1), spells(b, vector, 1)
+  require every step in a + b { 0 <= step < 2 * vector.size }
+  claim a == b
+
+  prove every step in a + b { a.count_of(step) == b.count_of(step) } by {
+    count_from_coefficient(a, step / 2)
+    count_from_coefficient(b, step / 2)
+    prove coefficient(a, step / 2) == coefficient(b, step / 2)
+  }
+
+  permutation_sorted(a, b, (x, y) => x < y)
+}
