@@ -22,6 +22,9 @@ pub fn Survey.new(site: Site, list_limit: Int) -> Survey {
 }
 
 pub fn Survey.empty_tally(self) -> Tally {
+  claim @fits(result)
+  claim every landings in result.receivers { landings.recorded.size == 0 }
+
   Tally.new(@carriers.size, @index.bands.size, @list_limit)
 }
 
@@ -38,14 +41,38 @@ spec fn Survey.fits(self, tally: Tally) -> Bool {
     and every landings in tally.receivers { landings.by_carrier.size == @carriers.size }
 }
 
+// Says whether `after` differs from `before` by one count of each chosen product, in each receiver
+// that it lands in.
+spec fn Survey.has_counted(
+  self,
+  before: Tally,
+  after: Tally,
+  is_chosen: fn(List<Step>) -> Bool,
+) -> Bool {
+  @fits(after) and every receiver: Size, steps: List<Step> {
+    after.times_counted(receiver, steps)
+      == before.times_counted(receiver, steps) + Int(is_chosen(steps) and @lands(steps, receiver))
+  }
+}
+
+spec fn is_child(steps: [Step], parent: [Step], carrier_count: Int) -> Bool {
+  steps.size == parent.size + 1 and descends(steps, parent, steps.size, carrier_count)
+}
+
 pub fn Survey.count_share(self, share: Share) -> Tally {
   require is_spelling(share.stem, @carriers.size)
+  claim @fits(result)
 
   // A receiver counts each of the share's products that lands in it once, and nothing else.
   claim every receiver: Size, steps: List<Step> {
     result.times_counted(receiver, steps) == Int(
       descends(steps, share.stem, share.top_order, @carriers.size) and @lands(steps, receiver)
     )
+  }
+
+  // Whatever the passbands are, nothing is counted twice, and nothing is counted at zero.
+  claim every receiver: Size, steps: List<Step> {
+    result.times_counted(receiver, steps) <= if sum_of(steps, @carriers) == 0 { 0 } else { 1 }
   }
 
   var tally = @empty_tally(), product = copy share.stem
@@ -57,12 +84,8 @@ pub fn Survey.count_share(self, share: Share) -> Tally {
 fn Survey.walk(self, edit product: List<Step>, sum: Int, top_order: Order, edit tally: Tally) {
   proved require is_product(product, @carriers.size), product.size <= top_order
   proved require sum == sum_of(product, @carriers), @fits(tally)
-  claim product == old product and @fits(tally)
-  claim every receiver: Size, steps: List<Step> {
-    tally.times_counted(receiver, steps)
-      == (old tally).times_counted(receiver, steps)
-        + Int(descends(steps, product, top_order, @carriers.size) and @lands(steps, receiver))
-  }
+  claim product == old product
+  claim @has_counted(old tally, tally, steps => descends(steps, product, top_order, @carriers.size))
 
   tally.examined += 1
   @record(product, sum, edit tally)
@@ -71,15 +94,13 @@ fn Survey.walk(self, edit product: List<Step>, sum: Int, top_order: Order, edit 
 
   last = product[product.size - 1]
   for step in last..@step_hertz.size {
-    invariant product == old product and @fits(tally)
-    invariant every receiver: Size, steps: List<Step> {
-      tally.times_counted(receiver, steps)
-        == (old tally).times_counted(receiver, steps) + Int(
-          descends(steps, product, top_order, @carriers.size)
-            and @lands(steps, receiver)
-            and (steps.size == product.size or steps[product.size] < step)
-        )
-    }
+    invariant product == old product
+    invariant @has_counted(
+      old tally,
+      tally,
+      steps => descends(steps, product, top_order, @carriers.size)
+        and (steps == product or steps[product.size] < step),
+    )
 
     if not may_follow(last, step) { continue }
     product.push(step)
@@ -93,29 +114,18 @@ fn Survey.walk(self, edit product: List<Step>, sum: Int, top_order: Order, edit 
 fn Survey.walk_leaves(self, edit product: List<Step>, sum: Int, edit tally: Tally) {
   proved require is_product(product, @carriers.size), product.size < 7
   proved require sum == sum_of(product, @carriers), @fits(tally)
-  claim product == old product and @fits(tally)
-  claim every receiver: Size, steps: List<Step> {
-    tally.times_counted(receiver, steps)
-      == (old tally).times_counted(receiver, steps) + Int(
-        descends(steps, product, product.size + 1, @carriers.size)
-          and @lands(steps, receiver)
-          and steps.size > product.size
-      )
-  }
+  claim product == old product
+  claim @has_counted(old tally, tally, steps => is_child(steps, product, @carriers.size))
 
   last = product[product.size - 1]
   var examined = 0
   for step in last..@step_hertz.size {
-    invariant product == old product and @fits(tally)
-    invariant every receiver: Size, steps: List<Step> {
-      tally.times_counted(receiver, steps)
-        == (old tally).times_counted(receiver, steps) + Int(
-          descends(steps, product, product.size + 1, @carriers.size)
-            and @lands(steps, receiver)
-            and steps.size > product.size
-            and steps[product.size] < step
-        )
-    }
+    invariant product == old product
+    invariant @has_counted(
+      old tally,
+      tally,
+      steps => is_child(steps, product, @carriers.size) and steps[product.size] < step,
+    )
 
     if not may_follow(last, step) { continue }
     examined += 1
@@ -132,12 +142,7 @@ fn Survey.walk_leaves(self, edit product: List<Step>, sum: Int, edit tally: Tall
 inline fn Survey.record(self, product: [Step], sum: Int, edit tally: Tally) {
   proved require is_product(product, @carriers.size)
   proved require sum == sum_of(product, @carriers), @fits(tally)
-  claim @fits(tally)
-  claim every receiver: Size, steps: List<Step> {
-    tally.times_counted(receiver, steps)
-      == (old tally).times_counted(receiver, steps)
-        + Int(steps == product and @lands(steps, receiver))
-  }
+  claim @has_counted(old tally, tally, steps => steps == product)
 
   hertz = sum.abs()
   if hertz == 0 { return }
