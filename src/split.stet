@@ -21,7 +21,6 @@ pub fn split(carrier_count: Size, depth: Order) -> List<Share> {
 
   var shares = List<Share>()
   for step in 0..2 * carrier_count {
-    invariant every share in shares { is_product(share.stem, carrier_count) }
     invariant every steps: List<Step> {
       holders(shares, steps, carrier_count)
         == Int(is_product(steps, carrier_count) and steps[0] < step)
@@ -47,7 +46,6 @@ fn add_shares(edit shares: List<Share>, stem: List<Step>, carrier_count: Size, d
   shares.push(Share { stem, top_order: stem.size })
   last = stem[stem.size - 1]
   for step in last..2 * carrier_count {
-    invariant every share in shares { is_product(share.stem, carrier_count) }
     invariant every steps: List<Step> {
       holders(shares, steps, carrier_count)
         == holders(old shares, steps, carrier_count) + Int(

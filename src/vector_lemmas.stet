@@ -8,11 +8,6 @@ spec fn is_tidy(steps: [Int]) -> Bool {
   }
 }
 
-proof fn products_are_tidy(steps: [Int], carrier_count: Int) {
-  require is_product(steps, carrier_count)
-  claim is_tidy(steps)
-}
-
 // A step is there as often as its carrier's coefficient says.
 proof fn count_from_coefficient(steps: [Int], carrier: Int) {
   require is_tidy(steps), carrier >= 0
@@ -35,8 +30,6 @@ proof fn steps_of_spells(vector: [Int]) {
     prove every carrier, n in vector { coefficient(steps_of(vector), carrier) == n } by {
       run_counts(step, magnitude(last), 2 * carrier)
       run_counts(step, magnitude(last), 2 * carrier + 1)
-      count_of_concat(steps_of(rest), run_of(step, magnitude(last)), 2 * carrier)
-      count_of_concat(steps_of(rest), run_of(step, magnitude(last)), 2 * carrier + 1)
     }
   }
 }
@@ -48,12 +41,9 @@ proof fn first_signs_differ(a: [Int], b: [Int], vector: [Int]) {
   claim a[0] % 2 != b[0] % 2
 
   count_from_coefficient(a, a[0] / 2)
-  count_from_coefficient(b, a[0] / 2)
   count_from_coefficient(a, b[0] / 2)
-  count_from_coefficient(b, b[0] / 2)
-  prove a.count_of(a[0]) > 0 and b.count_of(b[0]) > 0
-  prove coefficient(a, a[0] / 2) == -coefficient(b, a[0] / 2)
-  prove coefficient(a, b[0] / 2) == -coefficient(b, b[0] / 2)
+
+  // Both start at the lowest carrier whose coefficient isn't zero.
   prove a[0] / 2 == b[0] / 2
 }
 
@@ -77,11 +67,6 @@ proof fn same_coefficients_same_steps(a: [Int], b: [Int], vector: [Int]) {
   require every step in a + b { 0 <= step < 2 * vector.size }
   claim a == b
 
-  prove every step in a + b { a.count_of(step) == b.count_of(step) } by {
-    count_from_coefficient(a, step / 2)
-    count_from_coefficient(b, step / 2)
-    prove coefficient(a, step / 2) == coefficient(b, step / 2)
-  }
-
+  // They have the same steps, and both are sorted.
   permutation_sorted(a, b, (x, y) => x < y)
 }

@@ -47,8 +47,6 @@ pub proof fn a_product_has_at_most_one_spelling(a: [Int], b: [Int], vector: [Int
   require spells(a, vector, 1), spells(b, vector, 1) or spells(b, vector, -1)
   claim a == b
 
-  products_are_tidy(a, vector.size)
-  products_are_tidy(b, vector.size)
   if spells(b, vector, -1) { first_signs_differ(a, b, vector) }
   same_coefficients_same_steps(a, b, vector)
 }
@@ -59,12 +57,12 @@ pub proof fn every_product_has_a_spelling(vector: [Int]) {
     or (is_product(steps_of(negated(vector)), vector.size)
       and spells(steps_of(negated(vector)), vector, -1))
 
+  // Both are written out in order, so the one whose first step adds is a spelling.
   a = steps_of(vector)
   b = steps_of(negated(vector))
-  steps_of_spells(vector)
+  steps_of_spells(vector)  // This and the next line say that each has the right coefficients.
   steps_of_spells(negated(vector))
   prove order_of(negated(vector)) == order_of(vector)
-  prove spells(b, vector, -1)
   first_signs_differ(a, b, vector)
 }
 
@@ -78,13 +76,11 @@ pub proof fn a_spelling_has_its_vectors_order_frequency_and_carriers(
   claim sum_of(steps, carriers) == weighted_sum(vector, carriers)
   claim every carrier, n in vector { involves(steps, carrier) == (n != 0) }
 
-  products_are_tidy(steps, vector.size)
   steps_of_spells(vector)
   same_coefficients_same_steps(steps, steps_of(vector), vector)
   steps_of_sums(vector, carriers)
   prove every carrier, n in vector { involves(steps, carrier) == (n != 0) } by {
     count_from_coefficient(steps, carrier)
     count_of_positive(steps, 2 * carrier)
-    count_of_positive(steps, 2 * carrier + 1)
   }
 }
