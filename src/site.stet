@@ -14,6 +14,7 @@ pub data Site { transmitters: List<Transmitter> = [], receivers: List<Receiver> 
 
 pub table Problem  | message: Str {
   not_utf8         | "the line isn't UTF-8"
+  stray_return     | "lines must end with LF or CR LF, and not CR alone"
   unknown_line     | "expected `tx NAME HERTZ` or `rx NAME LOW HIGH`"
   unprintable_name | "the name has a control character"
   repeated_name    | "the name is already in use"
@@ -27,6 +28,9 @@ pub data InvalidLine { number: Int, problem: Problem }
 
 // Adds the next line of a site's file, which may be blank or have a comment after a `#`.
 fn Site.add_line(edit self, line: [u8]) {
+  // Otherwise a comment that ends with a CR would swallow the lines after it.
+  if line.trim_end().has('\r') { fail Problem.stray_return }
+
   (content, _) = line.cut('#')
   text = content.utf8() else fail Problem.not_utf8
   match text.words().list() {
