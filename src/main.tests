@@ -110,6 +110,13 @@ test "a site that can't be read in full gets no report" with scenarios {
   })
 }
 
+test "the report doesn't depend on the order in which tasks run" with scenarios {
+  with_tool(() => {
+    result = simulate(only: [], () => run_command("--tasks 3 pair"))
+    expect result == CommandResult { stdout: pair_report }
+  })
+}
+
 test "the help gives the file's format" with scenarios {
   with_tool(() => {
     expect run_command("--help").stdout.contains("rx NAME LOW HIGH")

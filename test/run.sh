@@ -20,7 +20,15 @@ expect_text() {
 
 printf 'tx A 150000000\ntx B 151000000\nrx R 148990000 149010000\n' > pair
 expect_exit 0 "$PROGRAM" pair
-expect_text out '2 transmitters'
+expect_text out '2*A - B'
+
+# Lost output mustn't look like success.
+if [ -w /dev/full ]; then
+  code=0
+  "$PROGRAM" pair > /dev/full 2> err || code=$?
+  [ "$code" = 3 ] || { echo "expected exit code 3 on a full disk, but got $code"; exit 1; }
+  expect_text err 'the output is incomplete'
+fi
 
 echo 'tx A 146.52' > megahertz
 expect_exit 1 "$PROGRAM" megahertz
