@@ -17,3 +17,20 @@
 4. A product at zero frequency is never reported, even if a passband starts at 0 Hz.
 5. A product is put down to its own order and its own carriers, and to no others.
 6. I never get a report on part of my site, or on part of the products, that looks like a whole one.
+
+## Other rules
+- A product's frequency is its sum without the sign. It's printed with the sign that makes the sum
+  positive.
+- Passbands may overlap, and a product then counts in each.
+- Two transmitters on one frequency are still two carriers.
+- "Examined" counts every product, including those at zero frequency or in no passband.
+- Receivers and carriers are reported in the file's order. A carrier that takes part in none of a
+  receiver's products has no row there.
+- Products are listed by order, then by frequency, and then by which has the earlier carriers.
+- A carrier is from 1 to 1,317,624,576,693,539,401 Hz, so that seven add up within 64 bits. A band's
+  edges are from 0 to 2^63 - 1, and may be equal.
+- A name is one word, with no `#` or control character. No two transmitters share one, nor two
+  receivers, but a transmitter and a receiver may.
+- `#` starts a comment anywhere on a line. Lines end with LF or CR LF.
+- The first wrong line stops the run, and is reported by its number.
+- A site may have no transmitters or no receivers.
