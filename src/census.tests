@@ -13,6 +13,30 @@ test "any number of tasks and any split give the model's counts" (
   expect as_census(take_census(site, 9, Plan { task_count, split_depth })) == model.census(site, 9)
 }
 
+// Eight carriers leave a choice of which seven take part. The first site's products often tie or
+// cancel. No two of the second's have one frequency, and its band is around the sums of the top
+// five to seven carriers.
+fn wide_sites() -> List<Site> {
+  powers = List.filled_by(8, index => 15.pow(index))
+  [
+    site_of([31, 17, 5, 23, 17, 40, 9, 2], [(0, 1), (120, 150)]),
+    site_of(powers, [(powers[3..].sum() - 4000, powers.sum())]),
+  ]
+}
+
+test "products of five to seven different carriers are counted and listed as in the model" {
+  site = wide_sites()[each(0, 1)]
+  expected = model.census(site, 100_000)
+  for findings in expected.receivers {
+    widths = Set.of(findings.listed.map(((vector, _)) => vector.count(n => n != 0)))
+    expect widths.has(5) and widths.has(6) and widths.has(7)
+  }
+
+  for plan in [Plan { task_count: 4 }, Plan { task_count: 3, split_depth: 3 }] {
+    expect as_census(take_census(site, 100_000, plan)) == expected
+  }
+}
+
 // Its first two bands overlap, and the last takes in every product that isn't at zero.
 fn busy_site() -> Site { site_of([3, 5, 8], [(0, 8), (8, 20), (0, 56)]) }
 

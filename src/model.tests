@@ -28,7 +28,8 @@ pub fn all_products(carrier_count: Size) -> List<Vector> {
 }
 
 // These are (D(n, 7) - 1) / 2, where D gives the Delannoy numbers, which count the vectors.
-expect [0, 1, 2, 3, 4].map(count => all_products(count).size) == [0, 7, 56, 287, 1120]
+expect List.filled_by(9, count => all_products(count).size)
+  == [0, 7, 56, 287, 1120, 3591, 9912, 24_319, 54_272]
 
 pub fn hertz_of(vector: [Int], site: Site) -> i128 {
   var sum = i128(0)
