@@ -35,6 +35,13 @@ pub fn site_of(carriers: [Int], bands: [(Int, Int)]) -> Site {
   site
 }
 
+pub fn file_of(site: Site) -> Text {
+  var file = ""
+  for tx in site.transmitters { file.add("tx {tx.name} {tx.hertz}\n") }
+  for rx in site.receivers { file.add("rx {rx.name} {rx.band.low} {rx.band.high}\n") }
+  file
+}
+
 // With so few frequencies, products often coincide, cancel to zero or fall on an edge.
 pub type Low = Int where 1 <= it <= 12
 pub type Edge = Int where 0 <= it <= 40

@@ -1,5 +1,7 @@
 // These tests run the real main on a simulated machine.
 import server/scenarios { CommandResult, run_command, start_command }
+import ./helpers { CrowdedSite, file_of, site_of }
+import ./model_report { expected_lines, single_spaced }
 
 const pair = "tx A 150000000\ntx B 151000000\nrx R 148990000 149010000\n"
 
@@ -86,6 +88,34 @@ test "--list limits the products that are spelled out, and not the counts" with 
     expect run_command("--list 0", input: site) == CommandResult { stdout: counts }
     expect run_command("--list 3", input: site) == CommandResult { stdout: counts + listed }
     expect run_command("--list -1", input: site).exit_code == 2
+  })
+}
+
+fn expect_model_report(arguments: Str, site: Site, list_limit: Size) {
+  result = run_command(arguments, input: file_of(site))
+  expect result.exit_code == 0 and result.stderr == ""
+  expect single_spaced(result.stdout) == expected_lines(site, list_limit)
+}
+
+test "every line of the report is the model's" (crowded: CrowdedSite, limit: u8) with scenarios {
+  with_tool(() => expect_model_report("-l {limit} -t 3", crowded.site(), limit))
+}
+
+test "a list may be one short of the products, or have room for them all" with scenarios {
+  site = site_of([100, 130, 1000], [(1, 70)])  // Five products land.
+  with_tool(() => {
+    for limit in [1, 4, 5, 6] { expect_model_report("--list {limit}", site, limit) }
+    expect_model_report("--list {Int.max_value()}", site, 5)
+  })
+}
+
+// Thousands land in the first band, and only products of order 7 in the second.
+test "a site of eight carriers gets the model's report, with ten listed by default" with scenarios {
+  carriers = List.filled_by(8, index => 1000 + index)
+  site = site_of(carriers, [(900, 1100), (7021, 7022)])
+  with_tool(() => {
+    expect_model_report("", site, 10)
+    expect_model_report("--list 1000", site, 1000)
   })
 }
 

@@ -1,0 +1,73 @@
+// The report that README.md describes, made from the slow model. It calls none of the program, and
+// has one space between words, since other tests check how the columns line up.
+import ./model { Findings, Vector, order_of }
+import ./site { Site }
+
+pub fn single_spaced(text: Str) -> List<Text> {
+  text.lines().map(line => line.words().list().join(" "))
+}
+
+pub fn expected_lines(site: Site, list_limit: Size) -> List<Text> {
+  census = model.census(site, list_limit)
+  transmitters = counted(site.transmitters.size, "transmitter")
+  var lines = List<Text>()
+  lines.push("Examined {counted(census.examined, "product")} of {transmitters}, up to order 7.")
+  for index, receiver in site.receivers {
+    findings = census.receivers[index]
+    total = findings.by_order.sum()
+    band = "{receiver.band.low.with_commas()} to {receiver.band.high.with_commas()} Hz"
+    lines += ["", "Receiver {receiver.name}, {band}: {counted(total, "product")}"]
+    if total > 0 { lines += table_lines(findings, site) }
+    if findings.listed.size > 0 { lines += list_lines(findings, site) }
+  }
+
+  lines
+}
+
+fn counted(count: Int, noun: Str) -> Text {
+  if count == 1 { "1 {noun}" } else { "{count.with_commas()} {noun}s" }
+}
+
+fn row(label: Str, counts: [Int]) -> Text {
+  "{label} {counts.map(count => count.with_commas()).join(" ")} {counts.sum().with_commas()}"
+}
+
+fn table_lines(findings: Findings, site: Site) -> List<Text> {
+  var lines: List<Text> = ["order 1 2 3 4 5 6 7 total", row("products", findings.by_order)]
+  for carrier, counts in findings.by_carrier {
+    if counts != [0; 7] {
+      lines.push(row("with {site.transmitters[carrier].name}", counts))
+    }
+  }
+
+  lines
+}
+
+fn list_lines(findings: Findings, site: Site) -> List<Text> {
+  var lines: List<Text> = [""]
+  for (vector, hertz) in findings.listed {
+    lines.push("order {order_of(vector)} {Int(hertz).with_commas()} Hz {formula(vector, site)}")
+  }
+
+  unlisted = findings.by_order.sum() - findings.listed.size
+  if unlisted != 0 { lines.push("and {unlisted.with_commas()} more") }
+  lines
+}
+
+fn formula(vector: Vector, site: Site) -> Text {
+  var sum = 0
+  for carrier, transmitter in site.transmitters { sum += vector[carrier] * transmitter.hertz }
+
+  var text = ""
+  for (sign, operator) in [(sum.sign(), " + "), (-sum.sign(), " - ")] {
+    for carrier, transmitter in site.transmitters {
+      multiple = sign * vector[carrier]
+      if multiple <= 0 { continue }
+      if text != "" { text.add(operator) }
+      if multiple > 1 { text.add("{multiple}*") }
+      text.add(transmitter.name)
+    }
+  }
+
+  text
+}
