@@ -1,9 +1,9 @@
 #!/usr/bin/env python3
 # Runs a site of three dozen transmitters through the built program, $PROGRAM, on real threads. It
 # checks the counts by another method, which multiplies polynomials and enumerates no products.
-import collections, math, os, random, re, subprocess
+import collections, itertools, math, os, random, re, subprocess
 
-MAX_ORDER = 7
+MAX_ORDER, LISTED = 7, 3000
 BASE, RASTER, CHANNELS = 150_000_000, 12_500, 60
 
 
@@ -29,13 +29,35 @@ def landings(counts, low, high):
     ]
 
 
+def ranking(counts, low, high):
+    """Yields the order and the frequency of each product that lands, lowest first."""
+    for order, by_total in enumerate(counts):
+        for total in sorted(total for total in by_total if total > 0 and low <= total <= high):
+            yield from itertools.repeat((order, total), by_total[total])
+
+
+def listed(section, carriers):
+    """Works out each printed formula, and returns the orders and frequencies, which must match."""
+    found, vectors = [], set()
+    for order, hertz, formula in re.findall(r"^  order (\d) +([\d,]+) Hz  (.*)$", section, re.M):
+        vector = [0] * len(carriers)
+        for sign, size, carrier in re.findall(r"([+-]) (?:(\d)\*)?T(\d+)", "+ " + formula):
+            vector[int(carrier)] += int(sign + (size or "1"))
+        total = sum(n * carrier for n, carrier in zip(vector, carriers))
+        assert (sum(map(abs, vector)), f"{total:,}") == (int(order), hertz), formula
+        assert tuple(vector) not in vectors, f"{formula} is listed twice"
+        vectors.add(tuple(vector))
+        found.append((int(order), total))
+    return found
+
+
 def row(section, label):
     cells = re.search(rf"^  {label} (.*)$", section, re.M).group(1).split()
     return [int(cell.replace(",", "")) for cell in cells]
 
 
 def census(site, tasks):
-    command = [os.environ["PROGRAM"], "--tasks", str(tasks)]
+    command = [os.environ["PROGRAM"], "--tasks", str(tasks), "--list", str(LISTED)]
     return subprocess.run(command, input=site, text=True, stdout=subprocess.PIPE, check=True).stdout
 
 
@@ -55,9 +77,13 @@ vectors = sum(
 assert heading.startswith(f"Examined {vectors // 2:,} products"), heading
 assert len(sections) == len(bands)
 
-with_all, without_last = vectors_by_order(carriers), vectors_by_order(carriers[:-1])
+with_all = vectors_by_order(carriers)
+without = {off: vectors_by_order(carriers[:off] + carriers[off + 1 :]) for off in (0, 17, 35)}
 for section, band in zip(sections, bands):
     expected = landings(with_all, *band)
     assert row(section, "products") == expected + [sum(expected)], (section, expected)
-    expected = [a - b for a, b in zip(expected, landings(without_last, *band))]
-    assert row(section, "with T35") == expected + [sum(expected)], (section, expected)
+    assert listed(section, carriers) == list(itertools.islice(ranking(with_all, *band), LISTED))
+    assert f"\n  and {sum(expected) - LISTED:,} more\n" in section, band
+    for off, counts in without.items():
+        gone = [a - b for a, b in zip(expected, landings(counts, *band))]
+        assert row(section, f"with T{off}") == gone + [sum(gone)], (band, off, gone)
