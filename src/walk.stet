@@ -1,5 +1,6 @@
 // Enumerates the products in one share, and counts those that land in a receiver.
 import ./band_index { BandIndex }
+import ./exact { carriers_of, fits, lands }
 import ./product {
   Order, Step, descends, is_product, is_spelling, may_follow, signed_hertz, step_hertz, sum_of,
 }
@@ -8,37 +9,31 @@ import ./split { Share }
 import ./tally { Tally }
 
 // What every share's walk needs to know of the site.
-pub type Survey { carriers: List<Int>, step_hertz: List<Int>, index: BandIndex, list_limit: Int }
+pub type Survey {
+  pub readonly site: Frozen<Site>,
+  carriers: List<Int>,
+  step_hertz: List<Int>,
+  index: BandIndex,
+  list_limit: Int,
+}
+  claim @carriers == carriers_of(@site)
+  claim @index.bands == @site.receivers.map(receiver => receiver.band)
   claim @step_hertz.size == 2 * @carriers.size
   claim every step, hertz in @step_hertz { hertz == signed_hertz(step, @carriers) }
 
 pub fn Survey.new(site: Site, list_limit: Int) -> Survey {
-  claim result.carriers == site.transmitters.map(transmitter => transmitter.hertz)
-  claim result.index.bands == site.receivers.map(receiver => receiver.band)
+  claim result.site.value == site
 
   carriers: List<Int> = site.transmitters.map(transmitter => transmitter.hertz)
   index = BandIndex.new(site.receivers.map(receiver => receiver.band))
-  Survey { step_hertz: step_hertz(carriers), carriers, index, list_limit }
+  Survey { site: Frozen.of(site), step_hertz: step_hertz(carriers), carriers, index, list_limit }
 }
 
 pub fn Survey.empty_tally(self) -> Tally {
-  claim @fits(result)
+  claim fits(@site, result)
   claim every landings in result.receivers { landings.recorded.size == 0 }
 
   Tally.new(@carriers.size, @index.bands.size, @list_limit)
-}
-
-// Says whether the product's exact frequency is in that receiver's passband, and isn't zero.
-spec fn Survey.lands(self, steps: [Step], receiver: Int) -> Bool {
-  sum = sum_of(steps, @carriers)
-  hertz = max(sum, -sum)
-  @index.bands.get(receiver) is some(band) and band.low <= hertz <= band.high and hertz != 0
-}
-
-// Says whether the tally has the right shape for this site.
-spec fn Survey.fits(self, tally: Tally) -> Bool {
-  tally.receivers.size == @index.bands.size
-    and every landings in tally.receivers { landings.by_carrier.size == @carriers.size }
 }
 
 // Says whether `after` differs from `before` by one count of each chosen product, in each receiver
@@ -49,9 +44,10 @@ spec fn Survey.has_counted(
   after: Tally,
   is_chosen: fn(List<Step>) -> Bool,
 ) -> Bool {
-  @fits(after) and every receiver: Size, steps: List<Step> {
+  fits(@site, after) and every receiver: Size, steps: List<Step> {
     after.times_counted(receiver, steps)
-      == before.times_counted(receiver, steps) + Int(is_chosen(steps) and @lands(steps, receiver))
+      == before.times_counted(receiver, steps)
+        + Int(is_chosen(steps) and lands(@site, steps, receiver))
   }
 }
 
@@ -61,12 +57,12 @@ spec fn is_child(steps: [Step], parent: [Step], carrier_count: Int) -> Bool {
 
 pub fn Survey.count_share(self, share: Share) -> Tally {
   require is_spelling(share.stem, @carriers.size)
-  claim @fits(result)
+  claim fits(@site, result)
 
   // A receiver counts each of the share's products that lands in it once, and nothing else.
   claim every receiver: Size, steps: List<Step> {
     result.times_counted(receiver, steps) == Int(
-      descends(steps, share.stem, share.top_order, @carriers.size) and @lands(steps, receiver)
+      descends(steps, share.stem, share.top_order, @carriers.size) and lands(@site, steps, receiver)
     )
   }
 
@@ -83,7 +79,7 @@ pub fn Survey.count_share(self, share: Share) -> Tally {
 // Counts `product`, whose steps add up to `sum`, and its descendants up to `top_order`.
 fn Survey.walk(self, edit product: List<Step>, sum: Int, top_order: Order, edit tally: Tally) {
   proved require is_product(product, @carriers.size), product.size <= top_order
-  proved require sum == sum_of(product, @carriers), @fits(tally)
+  proved require sum == sum_of(product, @carriers), fits(@site, tally)
   claim product == old product
   claim @has_counted(old tally, tally, steps => descends(steps, product, top_order, @carriers.size))
 
@@ -113,7 +109,7 @@ fn Survey.walk(self, edit product: List<Step>, sum: Int, top_order: Order, edit 
 // band, so only those few are spelled out.
 fn Survey.walk_leaves(self, edit product: List<Step>, sum: Int, edit tally: Tally) {
   proved require is_product(product, @carriers.size), product.size < 7
-  proved require sum == sum_of(product, @carriers), @fits(tally)
+  proved require sum == sum_of(product, @carriers), fits(@site, tally)
   claim product == old product
   claim @has_counted(old tally, tally, steps => is_child(steps, product, @carriers.size))
 
@@ -141,18 +137,22 @@ fn Survey.walk_leaves(self, edit product: List<Step>, sum: Int, edit tally: Tall
 
 inline fn Survey.record(self, product: [Step], sum: Int, edit tally: Tally) {
   proved require is_product(product, @carriers.size)
-  proved require sum == sum_of(product, @carriers), @fits(tally)
+  proved require sum == sum_of(product, @carriers), fits(@site, tally)
   claim @has_counted(old tally, tally, steps => steps == product)
 
   hertz = sum.abs()
   if hertz == 0 { return }
   near = @index.near(hertz)
   for at, receiver in near {
-    invariant @fits(tally)
+    invariant fits(@site, tally)
     invariant every other: Size, steps: List<Step> {
       tally.times_counted(other, steps)
         == (old tally).times_counted(other, steps)
-          + if steps == product and @lands(steps, other) { near[..at].count_of(other) } else { 0 }
+          + if steps == product and lands(@site, steps, other) {
+            near[..at].count_of(other)
+          } else {
+            0
+          }
     }
 
     band = @index.bands[receiver]

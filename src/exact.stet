@@ -1,0 +1,32 @@
+// Says what a site's tally has to hold, for other modules' claims. None of this is built.
+import ./product { Step, is_product, sum_of }
+import ./site { Site }
+import ./tally { Tally }
+
+pub spec fn carriers_of(site: Site) -> [Int] {
+  site.transmitters.map(transmitter => transmitter.hertz)
+}
+
+// Says whether that sum's frequency is in the receiver's passband, and isn't zero.
+pub spec fn hears(site: Site, receiver: Int, sum: Int) -> Bool {
+  hertz = max(sum, -sum)
+  site.receivers.get(receiver) is some(rx) and rx.band.low <= hertz <= rx.band.high and hertz != 0
+}
+
+pub spec fn lands(site: Site, steps: [Step], receiver: Int) -> Bool {
+  hears(site, receiver, sum_of(steps, carriers_of(site)))
+}
+
+// Says whether the tally has the right shape for the site.
+pub spec fn fits(site: Site, tally: Tally) -> Bool {
+  tally.receivers.size == site.receivers.size
+    and every landings in tally.receivers { landings.by_carrier.size == site.transmitters.size }
+}
+
+// Says whether each receiver has every product that lands in it exactly once, and nothing else.
+pub spec fn is_exact(site: Site, tally: Tally) -> Bool {
+  fits(site, tally) and every receiver: Size, steps: List<Step> {
+    tally.times_counted(receiver, steps)
+      == Int(is_product(steps, site.transmitters.size) and lands(site, steps, receiver))
+  }
+}
