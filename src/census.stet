@@ -3,9 +3,10 @@
 import cores
 import tasks
 import server/mailbox
+import ./exact { is_exact }
+import ./ledger { Counted, Dealt, Ledger, count }
 import ./product { Order }
 import ./site { Site }
-import ./split { Share, split }
 import ./tally { Tally }
 import ./walk { Survey }
 
@@ -21,54 +22,31 @@ pub data Plan {
 // The census was canceled before every share was counted.
 pub data Interrupted {}
 
-data Counted { share: Size, tally: Tally }
-
 // A call brings the counts of the caller's last share, if it had one. The reply is its next share,
 // or none if they've all been dealt.
-shared port Tallier = mailbox.Mailbox<Counted?, Size?>
-
-type Ledger { dealt: Size, is_tallied: List<Bool>, total: Tally }
-
-fn Ledger.deal(edit self) -> Size? {
-  if @dealt == @is_tallied.size { return none }
-  @dealt += 1
-  @dealt - 1
-}
-
-fn Ledger.enter(edit self, counted: Counted) {
-  require not @is_tallied[counted.share]
-
-  @is_tallied[counted.share] = true
-  @total.absorb(counted.tally)
-}
+shared port Tallier = mailbox.Mailbox<Counted?, Dealt?>
 
 // Each receiver's shortlist keeps up to `list_limit` products.
 pub fn take_census(site: Site, list_limit: Int, plan: Plan) -> Tally {
+  // Whatever the plan is, and in whatever order the tasks run.
+  claim if succeeds { is_exact(site, result) }
+
   take_watched_census(site, list_limit, plan, _ => {})
 }
 
 // The tallying task shows `watch` its total each time that it has added a share.
 fn take_watched_census(site: Site, list_limit: Int, plan: Plan, watch: fn(Tally)) -> Tally {
   survey = Survey.new(site, list_limit)
-  shares = split(site.transmitters.size, plan.split_depth)
-  var ledger = Ledger {
-    dealt: 0,
-    is_tallied: List.filled(shares.size, false),
-    total: survey.empty_tally(),
-  }
-
+  var ledger = Ledger.new(survey, plan.split_depth)
+  task_count = min(plan.task_count, ledger.share_count())
   with Tallier = mailbox.new() {
     tasks.cancel_when(
       () => run_tallier(edit ledger, watch),
-      () => tasks.each_index(
-        min(plan.task_count, shares.size),
-        _ => run_enumerator(survey, shares),
-      ),
+      () => tasks.each_index(task_count, _ => run_enumerator(survey)),
     )
   }
 
-  if ledger.is_tallied.has(false) { fail Interrupted {} }
-  ledger.total
+  ledger.close() else fail Interrupted {}
 }
 
 fn run_tallier(edit ledger: Ledger, watch: fn(Tally)) {
@@ -84,12 +62,11 @@ fn run_tallier(edit ledger: Ledger, watch: fn(Tally)) {
 
 // If it's canceled, this just stops, and the ledger shows whether a share is missing. It never
 // calls again after a failure, since the failed call may have been tallied.
-fn run_enumerator(survey: Survey, shares: [Share]) {
+fn run_enumerator(survey: Survey) {
   var counted: Counted? = none
   loop {
     next = mailbox.call(Tallier, counted) catch _ { return }
-    share = next else return
-    tally = cores.compute(() => survey.count_share(shares[share])) else return
-    counted = Counted { share, tally }
+    dealt = next else return
+    counted = cores.compute(() => count(survey, dealt)) else return
   }
 }
