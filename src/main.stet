@@ -35,6 +35,19 @@ fn read_site(file: cli.File?) -> Site {
 }
 
 fn run(options: Options) {
+  // What's printed is one whole report, on the site that was read.
+  claim before report(reported, _) {
+    any parse_site(_) returned parsed { parsed == reported }
+  }
+
+  claim if succeeds {
+    any report(_, _) returned text { io.printed() == text }
+  }
+
+  // Nothing is printed unless the census finished.
+  claim before io.with_stdout(_) { take_census returned _ }
+  claim never uses Stdout except [io.with_stdout]
+
   site = read_site(options.file)
   plan = Plan { task_count: options.tasks else cores.count() }
   tally = take_census(site, options.list, plan) catch _ { fail Failure.interrupted }
@@ -50,6 +63,10 @@ fn report_error(exit_code: u8, message: Str) -> u8 {
 }
 
 fn main() -> u8 {
+  // Reading the options fails for --help too.
+  claim if result == 0 { run returned _ or cli.read<Options> failed _ }
+  claim if take_census failed _ { result == 4 }
+
   options = cli.read<Options>("census") catch e { return cli.report(e) }
   run(options) catch failure {
     return match failure {

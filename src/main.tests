@@ -1,4 +1,6 @@
 // These tests run the real main on a simulated machine.
+import sim
+import tasks
 import server/scenarios { CommandResult, run_command, start_command }
 import ./helpers { CrowdedSite, file_of, site_of }
 import ./model_report { expected_lines, single_spaced }
@@ -144,6 +146,21 @@ test "the report doesn't depend on the order in which tasks run" with scenarios 
   with_tool(() => {
     result = simulate(only: [], () => run_command("--tasks 3 pair"))
     expect result == CommandResult { stdout: pair_report }
+  })
+}
+
+// Runs main, and cancels it once the other tasks have had that many turns.
+fn main_canceled_after(turns: Int) -> u8 {
+  tasks.cancel_when(main, () => for _ in 0..turns { _ = tasks.yield_now() })
+}
+
+test "a census that's cut short exits with 4, and prints no report" with scenarios {
+  sim.set_max_delay(0ms)  // So the site is read at once, and the cancel comes in the census.
+  site = file_of(site_of([2, 3, 5, 7, 11], [(0, 99)]))  // Each of its 30 shares takes a turn.
+  turns = each(5, 10, 20)
+  scenarios.run(() => main_canceled_after(turns), autostart: false, () => {
+    expect run_command("--tasks 1", input: site)
+      == CommandResult { exit_code: 4, stderr: "census: the census was interrupted\n" }
   })
 }
 

@@ -1,11 +1,14 @@
 // Words a finished census for its reader.
 import unicode
+import ./exact { is_exact }
 import ./product { max_order, terms }
 import ./shortlist { Listed }
 import ./site { Receiver, Site }
 import ./tally { ByOrder, Landings, Tally }
 
 pub fn report(site: Site, tally: Tally) -> Text {
+  proved require is_exact(site, tally)
+
   transmitters = site.transmitters.size.with_noun("transmitter", "transmitters")
   var text = "Examined {products(tally.examined)} of {transmitters}, up to order {max_order}.\n"
   for index, receiver in site.receivers {

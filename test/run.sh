@@ -30,6 +30,12 @@ if [ -w /dev/full ]; then
   expect_text err 'the output is incomplete'
 fi
 
+# A signal partway through a census, which would take hours, leaves no report.
+seq 1 150 | sed 's/.*/tx T& 15000&/' > huge
+echo 'rx R 1 2' >> huge
+expect_exit 143 timeout --preserve-status 1 "$PROGRAM" --tasks 1 huge
+[ ! -s out ] || { echo "a census that was stopped printed: $(cat out)"; exit 1; }
+
 echo 'tx A 146.52' > megahertz
 expect_exit 1 "$PROGRAM" megahertz
 expect_text err 'line 1'
