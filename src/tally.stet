@@ -12,6 +12,8 @@ pub type Landings {
   pub readonly lowest: Shortlist,
   pub readonly recorded: ProofOnly<List<List<Step>>> = proof_only([]),
 }
+  claim every steps in @recorded { is_product(steps, @by_carrier.size) }
+
   // Each product that was recorded counts once for its order, and once for each of its carriers.
   claim every index in 0..max_order {
     @by_order[index] == @recorded.count(steps => steps.size == index + 1)

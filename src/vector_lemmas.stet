@@ -70,3 +70,32 @@ proof fn same_coefficients_same_steps(a: [Int], b: [Int], vector: [Int]) {
   // They have the same steps, and both are sorted.
   permutation_sorted(a, b, (x, y) => x < y)
 }
+
+proof fn negation_keeps_order_and_frequency(vector: [Int], carriers: [Int]) {
+  claim order_of(negated(vector)) == order_of(vector)
+  claim weighted_sum(negated(vector), carriers) == -weighted_sum(vector, carriers)
+
+  if vector.size > 0 {
+    negation_keeps_order_and_frequency(vector[..vector.size - 1], carriers)
+    prove negated(vector)[..vector.size - 1] == negated(vector[..vector.size - 1])
+  }
+}
+
+proof fn either_spelling_agrees(steps: [Int], vector: [Int], carriers: [Int]) {
+  require is_product(steps, vector.size), spells_either(steps, vector)
+  claim steps.size == order_of(vector)
+  claim magnitude(sum_of(steps, carriers)) == magnitude(weighted_sum(vector, carriers))
+
+  negation_keeps_order_and_frequency(vector, carriers)
+  spelled = if spells(steps, vector, 1) { vector } else { negated(vector) }
+  a_spelling_has_its_vectors_order_frequency_and_carriers(steps, spelled, carriers)
+}
+
+proof fn either_spelling_is_unique(a: [Int], b: [Int], vector: [Int]) {
+  require is_product(a, vector.size), is_product(b, vector.size)
+  require spells_either(a, vector), spells_either(b, vector)
+  claim a == b
+
+  spelled = if spells(a, vector, 1) { vector } else { negated(vector) }
+  a_product_has_at_most_one_spelling(a, b, spelled)
+}

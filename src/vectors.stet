@@ -2,7 +2,10 @@
 // modules' claims speak only of spellings. Nothing here is built into the program.
 part vector_lemmas
 
-import ./product { involves, is_product, signed_hertz, sum_of }
+import ./exact { carriers_of, hears, is_exact }
+import ./product { Step, involves, is_product, signed_hertz, sum_of }
+import ./site { Site }
+import ./tally { Tally }
 
 spec fn magnitude(n: Int) -> Int { max(n, -n) }
 
@@ -83,4 +86,51 @@ pub proof fn a_spelling_has_its_vectors_order_frequency_and_carriers(
     count_from_coefficient(steps, carrier)
     count_of_positive(steps, 2 * carrier)
   }
+}
+
+spec fn spells_either(steps: [Int], vector: [Int]) -> Bool {
+  spells(steps, vector, 1) or spells(steps, vector, -1)
+}
+
+// The rule of SPEC.md, in its own words. Take any vector, with a coefficient for each carrier. It
+// and its negation are counted once between them if they're a product that lands, and else never.
+pub proof fn an_exact_tally_has_each_vector_once(
+  site: Site,
+  tally: Tally,
+  receiver: Size,
+  vector: [Int],
+) {
+  require is_exact(site, tally), receiver < tally.receivers.size
+  require vector.size == site.transmitters.size
+  claim tally.receivers[receiver].recorded.count(steps => spells_either(steps, vector)) == Int(
+    1 <= order_of(vector) <= 7 and hears(site, receiver, weighted_sum(vector, carriers_of(site)))
+  )
+
+  recorded = tally.receivers[receiver].recorded
+  if 1 <= order_of(vector) <= 7 {
+    every_product_has_a_spelling(vector)
+    spelling = if is_product(steps_of(vector), vector.size) {
+      steps_of(vector)
+    } else {
+      steps_of(negated(vector))
+    }
+
+    prove spells_either(spelling, vector) and is_product(spelling, vector.size)
+    either_spelling_agrees(spelling, vector, carriers_of(site))
+    prove every steps in recorded { spells_either(steps, vector) == (steps == spelling) } by {
+      if spells_either(steps, vector) { either_spelling_is_unique(steps, spelling, vector) }
+    }
+
+    prove recorded.count(steps => spells_either(steps, vector)) == recorded.count_of(spelling)
+    prove tally.times_counted(receiver, spelling) == recorded.count_of(spelling)
+  } else {
+    prove every steps in recorded { not spells_either(steps, vector) } by {
+      if spells_either(steps, vector) { either_spelling_agrees(steps, vector, []) }
+    }
+  }
+}
+
+// So the rule above leaves nothing out.
+pub proof fn all_steps_spell_a_vector(steps: [Int], carrier_count: Size) {
+  claim spells(steps, range_list(0, carrier_count).map(carrier => coefficient(steps, carrier)), 1)
 }
