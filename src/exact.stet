@@ -17,10 +17,12 @@ pub spec fn lands(site: Site, steps: [Step], receiver: Int) -> Bool {
   hears(site, receiver, sum_of(steps, carriers_of(site)))
 }
 
-// Says whether the tally has the right shape for the site.
+// Says whether the tally has the right shape for the site, and lists products at their true sums.
 pub spec fn fits(site: Site, tally: Tally) -> Bool {
-  tally.receivers.size == site.receivers.size
-    and every landings in tally.receivers { landings.by_carrier.size == site.transmitters.size }
+  tally.receivers.size == site.receivers.size and every landings in tally.receivers {
+    landings.by_carrier.size == site.transmitters.size
+      and landings.lowest.has_true_sums(carriers_of(site))
+  }
 }
 
 // Says whether each receiver has every product that lands in it exactly once, and nothing else.

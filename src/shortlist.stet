@@ -1,11 +1,21 @@
 // Keeps the lowest-order products of those that it's offered, in whatever order they come.
-import ./product { Step }
+import ./product { Step, sum_of }
 
 // The product's frequency is `sum` without its sign.
 pub data Listed { steps: List<Step>, sum: Int }
 
 // The heap has the last of the ranking on top, since that's the one to drop.
 pub type Shortlist { limit: Int, kept: Heap<Listed> }
+
+pub spec fn Shortlist.items(self) -> [Listed] { @kept.items() }
+
+pub spec fn Shortlist.times_listed(self, steps: List<Step>) -> Int {
+  @items().count(listed => listed.steps == steps)
+}
+
+pub spec fn Shortlist.has_true_sums(self, carriers: [Int]) -> Bool {
+  every listed in @items() { listed.sum == sum_of(listed.steps, carriers) }
+}
 
 pub fn Shortlist.new(limit: Int) -> Shortlist { Shortlist { limit, kept: Heap() } }
 
@@ -18,6 +28,14 @@ fn ranks_before(steps: [Step], sum: Int, other: Listed) -> Bool {
 fn ranks_after(a: Listed, b: Listed) -> Bool { ranks_before(b.steps, b.sum, a) }
 
 pub fn Shortlist.offer(edit self, steps: [Step], sum: Int) {
+  claim every listed in @items() {
+    (listed.steps == steps and listed.sum == sum) or (old self).items().has(listed)
+  }
+
+  claim every other: List<Step> {
+    @times_listed(other) <= (old self).times_listed(other) + Int(other == steps)
+  }
+
   if @kept.size < @limit {
     @kept.push(Listed { steps, sum }, ranks_after)
   } else if @kept.peek() is some(last) and ranks_before(steps, sum, last) {
@@ -26,10 +44,26 @@ pub fn Shortlist.offer(edit self, steps: [Step], sum: Int) {
 }
 
 pub fn Shortlist.absorb(edit self, other: Shortlist) {
-  for listed in other.kept.unordered() { @offer(listed.steps, listed.sum) }
+  claim every listed in @items() { (old self).items().has(listed) or other.items().has(listed) }
+  claim every steps: List<Step> {
+    @times_listed(steps) <= (old self).times_listed(steps) + other.times_listed(steps)
+  }
+
+  offered = other.kept.unordered()
+  for at, listed in offered {
+    invariant every kept in @items() { (old self).items().has(kept) or offered.has(kept) }
+    invariant every steps: List<Step> {
+      @times_listed(steps)
+        <= (old self).times_listed(steps) + offered[..at].count(each => each.steps == steps)
+    }
+
+    @offer(listed.steps, listed.sum)
+  }
 }
 
 pub fn Shortlist.ranked(self) -> List<Listed> {
+  claim is_permutation(result, @items())
+
   var products = copy @kept.unordered()
   products.sort_with((a, b) => ranks_after(b, a))
   products

@@ -1,5 +1,5 @@
 // Counts of the products that have landed in each receiver.
-import ./product { Step, carrier_of, involves, is_product, max_order }
+import ./product { Step, carrier_of, involves, is_product, max_order, sum_of }
 import ./shortlist { Shortlist }
 
 // A count for each order, with order 1 at index 0.
@@ -25,6 +25,9 @@ pub type Landings {
     }
   }
 
+  // Only what was recorded is listed, and no more often.
+  claim every steps: List<Step> { @lowest.times_listed(steps) <= @recorded.count_of(steps) }
+
 fn Landings.new(carrier_count: Size, list_limit: Int) -> Landings {
   claim result.recorded.size == 0 and result.by_carrier.size == carrier_count
 
@@ -39,6 +42,11 @@ fn Landings.new(carrier_count: Size, list_limit: Int) -> Landings {
 pub fn Landings.record(edit self, product: [Step], sum: Int) {
   proved require is_product(product, @by_carrier.size)
   claim @recorded == old @recorded + [product]
+  claim every carriers: List<Int> {
+    if (old @lowest).has_true_sums(carriers) and sum == sum_of(product, carriers) {
+      @lowest.has_true_sums(carriers)
+    }
+  }
 
   @recorded = proof_only(@recorded + [product])
   @lowest.offer(product, sum)
@@ -63,9 +71,19 @@ fn add_counts(edit total: ByOrder, more: ByOrder) {
   for index in 0..max_order { total[index] += more[index] }
 }
 
+// Says whether the listed sums are right for any carriers that they were right for in `a` and `b`.
+spec fn Landings.keeps_true_sums(self, a: Landings, b: Landings) -> Bool {
+  every carriers: List<Int> {
+    if a.lowest.has_true_sums(carriers) and b.lowest.has_true_sums(carriers) {
+      @lowest.has_true_sums(carriers)
+    }
+  }
+}
+
 fn Landings.absorb(edit self, other: Landings) {
   require other.by_carrier.size == @by_carrier.size
   claim @recorded == old @recorded + other.recorded
+  claim @keeps_true_sums(old self, other)
 
   @recorded = proof_only(@recorded + other.recorded)
   @lowest.absorb(other.lowest)
@@ -96,6 +114,16 @@ pub fn Tally.absorb(edit self, other: Tally) {
     landings.recorded == (old @receivers)[receiver].recorded + other.receivers[receiver].recorded
   }
 
+  claim every receiver, landings in @receivers {
+    landings.keeps_true_sums((old @receivers)[receiver], other.receivers[receiver])
+  }
+
   @examined += other.examined
-  for receiver, landings in other.receivers { @receivers[receiver].absorb(landings) }
+  for receiver, landings in other.receivers {
+    invariant every done in 0..receiver {
+      @receivers[done].keeps_true_sums((old @receivers)[done], other.receivers[done])
+    }
+
+    @receivers[receiver].absorb(landings)
+  }
 }
