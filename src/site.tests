@@ -63,3 +63,64 @@ test "any frequencies read back as they were written" (
   expect site.transmitters.map(transmitter => transmitter.hertz) == carriers
   expect site.receivers.map(receiver => receiver.band) == bands
 }
+
+table Filler    | text: Str {
+  empty         | "\n"
+  spaces        | " \t\r\n"
+  comment       | "# tx Off 5\n"
+  empty_comment | "#\r\n"
+}
+
+type Line = tx(CarrierHertz) | rx(Passband) | filler(Filler)
+
+// Returns a file with these lines, and the site that it describes.
+fn write_lines(lines: [Line]) -> (Text, Site) {
+  var file = "", site = Site {}
+  for index, line in lines {
+    name = "N{index}"
+    ending = ["\n", "\r\n", "#note\n"][index % 3]
+    match line {
+      :tx(hertz) => {
+        file.add("tx {name} {hertz}{ending}")
+        site.transmitters.push(Transmitter { name, hertz })
+      }
+      :rx(band) => {
+        file.add("rx {name} {band.low} {band.high}{ending}")
+        site.receivers.push(Receiver { name, band })
+      }
+      :filler(filler) => file.add(filler.text)
+    }
+  }
+
+  (file, site)
+}
+
+test "no line is lost, in any mix of lines and with or without a last LF" (lines: List<Line>) {
+  (file, site) = write_lines(lines)
+  expect parse_site(file) == site
+  expect parse_site(file.trim_end()) == site
+}
+
+test "a wrong line anywhere refuses the site, and the first is reported" (
+  before: List<Line>,
+  after: List<Line>,
+) {
+  file = "{write_lines(before).0}tx Cut\n{write_lines(after).0}rx"
+  _ = parse_site(file) catch invalid {
+    expect invalid == InvalidLine { number: before.size + 1, problem: :unknown_line }
+    return
+  }
+
+  panic("the site was accepted")
+}
+
+test "a name can't be used again, however many lines later" {
+  expect parse_site("tx A 1\ntx B 2\ntx C 3\ntx {each("A", "B", "C")} 4") fails InvalidLine {
+    number: 4,
+    problem: :repeated_name,
+  }
+
+  expect parse_site(
+    "rx A 1 1\nrx B 2 2\nrx C 3 3\nrx {each("A", "B", "C")} 4 4"
+  ) fails InvalidLine { number: 4, problem: :repeated_name }
+}

@@ -22,6 +22,16 @@ printf 'tx A 150000000\ntx B 151000000\nrx R 148990000 149010000\n' > pair
 expect_exit 0 "$PROGRAM" pair
 expect_text out '2*A - B'
 
+# A site is read to its end, though it's far longer than a pipe holds.
+{ echo 'tx A 1000'; seq 1 9000 | sed 's/.*/rx R& & &  # one hertz wide/'; echo 'tx B 1'; } > long
+cat long | expect_exit 0 "$PROGRAM" --list 0
+expect_text out 'of 2 transmitters'
+[ "$(grep -c '^Receiver' out)" = 9000 ] || { echo 'expected 9000 receivers'; exit 1; }
+
+# Those receivers cover every frequency that the two carriers can make, once each.
+landed=$(awk '/^Receiver/ { total += $(NF - 1) } END { print total }' out)
+[ "$landed" = 56 ] || { echo "expected all 56 products to land once, but got $landed"; exit 1; }
+
 # Lost output mustn't look like success.
 if [ -w /dev/full ]; then
   code=0
