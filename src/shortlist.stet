@@ -51,7 +51,6 @@ pub fn Shortlist.absorb(edit self, other: Shortlist) {
 
   offered = other.kept.unordered()
   for at, listed in offered {
-    invariant every kept in @items() { (old self).items().has(kept) or offered.has(kept) }
     invariant every steps: List<Step> {
       @times_listed(steps)
         <= (old self).times_listed(steps) + offered[..at].count(each => each.steps == steps)

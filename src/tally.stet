@@ -119,11 +119,5 @@ pub fn Tally.absorb(edit self, other: Tally) {
   }
 
   @examined += other.examined
-  for receiver, landings in other.receivers {
-    invariant every done in 0..receiver {
-      @receivers[done].keeps_true_sums((old @receivers)[done], other.receivers[done])
-    }
-
-    @receivers[receiver].absorb(landings)
-  }
+  for receiver, landings in other.receivers { @receivers[receiver].absorb(landings) }
 }

@@ -77,7 +77,6 @@ proof fn negation_keeps_order_and_frequency(vector: [Int], carriers: [Int]) {
 
   if vector.size > 0 {
     negation_keeps_order_and_frequency(vector[..vector.size - 1], carriers)
-    prove negated(vector)[..vector.size - 1] == negated(vector[..vector.size - 1])
   }
 }
 

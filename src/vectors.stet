@@ -115,7 +115,6 @@ pub proof fn an_exact_tally_has_each_vector_once(
       steps_of(negated(vector))
     }
 
-    prove spells_either(spelling, vector) and is_product(spelling, vector.size)
     either_spelling_agrees(spelling, vector, carriers_of(site))
     prove every steps in recorded { spells_either(steps, vector) == (steps == spelling) } by {
       if spells_either(steps, vector) { either_spelling_is_unique(steps, spelling, vector) }
