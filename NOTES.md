@@ -20,7 +20,7 @@
 
 ## Other rules
 - A product's frequency is its sum without the sign. It's printed with the sign that makes the sum
-  positive.
+  positive, with the terms that it adds first.
 - Passbands may overlap, and a product then counts in each.
 - Two transmitters on one frequency are still two carriers.
 - "Examined" counts every product, including those at zero frequency or in no passband.
@@ -30,7 +30,8 @@
 - A carrier is from 1 to 1,317,624,576,693,539,401 Hz, so that seven add up within 64 bits. A band's
   edges are from 0 to 2^63 - 1, and may be equal.
 - A name is one word, with no `#` or control character. No two transmitters share one, nor two
-  receivers, but a transmitter and a receiver may.
+  receivers, but a transmitter and a receiver may. A formula has the names as they're written,
+  even one such as `2*A` that looks like arithmetic.
 - `#` starts a comment anywhere on a line. Lines end with LF or CR LF.
 - The first wrong line stops the run, and is reported by its number.
 - A site may have no transmitters or no receivers.

@@ -44,7 +44,8 @@ were switched off. With no file, the site is read from standard input.
 - `--tasks N` sets how many tasks enumerate. The default is one for each core.
 
 It exits with 1 for a mistake in the site, 2 for a wrong option or an unreadable file, 3 if the
-report couldn't be written, and 4 if the census was cut short.
+report couldn't be written, and 4 if the census was cut short from within. A signal such as Ctrl-C
+ends it in the usual way. A census that doesn't finish prints no report.
 
 The work grows with nearly the seventh power of the number of transmitters. These times are for four
 cores, and as many narrow receivers as transmitters. Memory stays under 20 MB, unless the lists are
@@ -60,26 +61,38 @@ long or there are hundreds of receivers.
 ## How far to trust it
 The work is cut into *shares*. Tasks count the shares, and one tallying task adds up their counts.
 
-**Proved,** for every site:
-- The program writes a vector and its negation in exactly one way between them, which has that
-  vector's order, frequency and carriers (src/vectors.stet).
-- Every product is in exactly one share, at whatever depth the work is split (src/split.stet).
-- In a share's counts, a receiver has each of the share's products once if its exact frequency is in
-  the passband, edges included, and has nothing else. It never has one at zero frequency
-  (src/walk.stet).
-- The counts by order and by carrier are those of the products that were counted, and adding one
-  tally to another loses and repeats nothing (src/tally.stet).
+**Proved,** for every site, number of tasks, split and order in which the tasks run:
+- In the tally that's reported, a receiver has each product of order up to seven exactly once if its
+  exact frequency is in the passband, edges included, and has nothing else. It never has one at zero
+  frequency (src/exact.stet states this, and src/census.stet claims it).
+- That holds of the spec's coefficient vectors, with a vector and its negation as one product
+  (src/vectors.stet).
+- No product is ever in a receiver's running total twice, and there's no final tally while a share
+  is missing (src/ledger.stet).
+- The tally's counts by order and by carrier are those of the products that it has (src/tally.stet).
+- A product that's kept to be spelled out is one of that receiver's, is kept only once, and has its
+  true frequency (src/tally.stet, src/exact.stet).
+- A run that succeeds has printed one whole report, made from such a tally of the site that the
+  parser returned. One that fails doesn't exit with 0, and one whose census is cut short prints no
+  report and exits with 4 (src/main.stet).
 
-**Checked on every run:** the tallying task takes no share twice, and there's no report unless it
-has taken them all.
+The proofs start at the parsed site, and stop at the tally that's handed to src/report.stet. They
+don't say that a census finishes.
+
+**Checked on every run:** the tallying task takes no share twice, and takes counts only if they're
+for its own site and for the share that it dealt. It would stop the program otherwise. The proofs
+rely on these checks, since they can't follow a message from one task to another.
 
 **Only tested:**
-- That the tasks bring each share's counts to the tally. Simulated runs reorder and cancel the
-  tasks, and check throughout that no vector has been tallied twice.
-- Reading the site, the number after "Examined", choosing the products to spell out, and the wording
-  of the report.
+- That a census finishes. Simulated runs reorder and cancel the tasks, and check throughout that no
+  vector has been tallied twice.
+- Reading the site, to its last line.
+- That the products spelled out are the lowest, and as many as were asked for.
+- Turning the tally into text, including the formulas, and the number after "Examined".
 - That nothing overflows, up to the highest frequencies that are accepted. An overflow would stop
   the program, and not give a wrong count.
 
-The tests compare small sites with a slow model of the spec, and a site of 36 transmitters with
-counts that come from multiplying polynomials.
+The tests compare the counts, the lists and every line of the report with a slow model of the spec,
+for sites of up to eight carriers. They read back the formula of every product of seven carriers,
+and work it out. A site of 36 transmitters is compared with counts that come from multiplying
+polynomials, and its printed formulas are worked out too.
