@@ -82,6 +82,10 @@ pub fn Ledger.enter(edit self, counted: Counted) {
   require counted.site == @site, counted.dealt.share == @entries[counted.dealt.position].share
   require not @entries[counted.dealt.position].is_tallied
   claim @site == old @site
+  claim @entries == (old @entries).with_item_at(counted.dealt.position, Entry {
+    share: counted.dealt.share,
+    is_tallied: true,
+  })
 
   @entries[counted.dealt.position].is_tallied = true
   @total.absorb(counted.tally)
