@@ -44,6 +44,11 @@ test problem_with {
   "rx S 0 9223372036854775808" => :too_high
 }
 
+test "a comment doesn't hide the line after a Unicode line separator" {
+  file = "tx A 100  # east mast\u{2028}tx B 130\nrx R 30 30\n"
+  expect parse_site(file) fails InvalidLine { number: 1, .. }
+}
+
 test "only a comment may be in another encoding" {
   expect parse_site(concat(["tx A 1 # ", [u8(0xfc)]])).transmitters.size == 1
   expect parse_site(concat(["tx ", [u8(0xfc)], " 1"])) fails InvalidLine {
