@@ -106,6 +106,37 @@ test "no line is lost, in any mix of lines and with or without a last LF" (lines
   expect parse_site(file.trim_end()) == site
 }
 
+// Unicode's line breaking rules have all of these end a line.
+const line_endings: List<Text> = [
+  "\n",
+  "\r\n",
+  "\r",
+  "\u{b}",
+  "\u{c}",
+  "\u{85}",
+  "\u{2028}",
+  "\u{2029}",
+]
+
+test "however a line ends, the site is read whole or refused" (lines: List<Line>, at: u8) {
+  (file, site) = write_lines(lines)
+  for ending in line_endings {
+    for is_only_one in [true, false] {
+      var changed = ""
+      for index, line in file.lines() {
+        changed += line + if is_only_one and index != at % lines.size { "\n" } else { ending }
+      }
+
+      parsed = parse_site(changed) catch _ {
+        expect not ending.ends_with("\n")
+        continue
+      }
+
+      expect parsed == site
+    }
+  }
+}
+
 test "a wrong line anywhere refuses the site, and the first is reported" (
   before: List<Line>,
   after: List<Line>,
