@@ -32,6 +32,7 @@
 - A name is one word, with no `#` or control character. No two transmitters share one, nor two
   receivers, but a transmitter and a receiver may. A formula has the names as they're written,
   even one such as `2*A` that looks like arithmetic.
-- `#` starts a comment anywhere on a line. Lines end with LF or CR LF.
+- `#` starts a comment anywhere on a line. Lines end with LF or CR LF. Any other line break that
+  splits a line, such as a bare CR or U+2028, is refused, even in a comment.
 - The first wrong line stops the run, and is reported by its number.
 - A site may have no transmitters or no receivers.

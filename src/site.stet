@@ -14,7 +14,7 @@ pub data Site { transmitters: List<Transmitter> = [], receivers: List<Receiver> 
 
 pub table Problem  | message: Str {
   not_utf8         | "the line isn't UTF-8"
-  stray_return     | "lines must end with LF or CR LF, and not CR alone"
+  stray_break      | "lines must end with LF or CR LF, and no other kind of line break"
   unknown_line     | "expected `tx NAME HERTZ` or `rx NAME LOW HIGH`"
   unprintable_name | "the name has a control character"
   repeated_name    | "the name is already in use"
@@ -28,8 +28,8 @@ pub data InvalidLine { number: Int, problem: Problem }
 
 // Adds the next line of a site's file, which may be blank or have a comment after a `#`.
 fn Site.add_line(edit self, line: [u8]) {
-  // Otherwise a comment that ends with a CR would swallow the lines after it.
-  if line.trim_end().has('\r') { fail Problem.stray_return }
+  // Otherwise a comment would swallow what an editor shows as the lines after it.
+  if has_line_break(line.trim()) { fail Problem.stray_break }
 
   (content, _) = line.cut('#')
   text = content.utf8() else fail Problem.not_utf8
@@ -47,6 +47,10 @@ fn Site.add_line(edit self, line: [u8]) {
     }
     else => fail Problem.unknown_line
   }
+}
+
+fn has_line_break(text: [u8]) -> Bool {
+  ["\r", "\u{b}", "\u{c}", "\u{85}", "\u{2028}", "\u{2029}"].any(mark => text.contains(mark))
 }
 
 fn check_name(name: Str) {

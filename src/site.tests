@@ -26,8 +26,9 @@ test problem_with {
   "tx B 1 2"                   => :unknown_line
   "rx S 1"                     => :unknown_line
   "TX B 1"                     => :unknown_line
-  "tx B 1\rtx C 2"             => :stray_return
-  "# More\rtx B 1\r"           => :stray_return
+  "tx B 1\rtx C 2"             => :stray_break
+  "# More\rtx B 1\r"           => :stray_break
+  "\u{c}tx B 1"                => none
   "tx B\u{1b} 1"               => :unprintable_name
   "rx S\u{202e} 1 2"           => :unprintable_name
   "tx A 2"                     => :repeated_name
