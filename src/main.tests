@@ -142,6 +142,15 @@ test "a site that can't be read in full gets no report" with scenarios {
   })
 }
 
+test "a transmitter can't be named like another's harmonic" with scenarios {
+  // Both 170 Hz and 977 Hz would be put down to `2*A - B`.
+  site = "tx A 100\ntx 2*A 1007\ntx B 30\nrx R 170 170\nrx S 977 977\n"
+  with_tool(() => {
+    refused = run_command("", input: site)
+    expect refused.stdout == "" and refused.exit_code == 1 and refused.stderr.contains("line 2:")
+  })
+}
+
 test "the report doesn't depend on the order in which tasks run" with scenarios {
   with_tool(() => {
     result = simulate(only: [], () => run_command("--tasks 3 pair"))
