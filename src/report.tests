@@ -1,6 +1,7 @@
 import ./census { Plan, take_census }
 import ./helpers { site_of }
 import ./model { Vector }
+import ./site { parse_site }
 
 fn report_on(site: Site, list_limit: Int) -> Text {
   report(site, take_census(site, list_limit, Plan { task_count: 2 }))
@@ -20,9 +21,9 @@ test "a formula has what it adds and then what it subtracts, and the rest are co
   ]
 }
 
-// Reads a formula's words as an engineer would, for carriers that are named T0, T1 and so on.
-fn read_formula(words: [Str], carrier_count: Size) -> Vector {
-  var vector = List.filled(carrier_count, 0)
+// Reads a formula's words as an engineer would, who takes anything like arithmetic for arithmetic.
+fn read_formula(words: [Str], site: Site) -> Vector {
+  var vector = List.filled(site.transmitters.size, 0)
   for at in 0..words.size by 2 {
     sign = match if at == 0 { "+" } else { words[at - 1] } {
       "+" => 1
@@ -30,26 +31,55 @@ fn read_formula(words: [Str], carrier_count: Size) -> Vector {
       else => panic("expected a sign")
     }
 
-    (multiple, some(name)) = words[at].cut('T') else panic("expected a carrier")
-    size = if multiple == "" { 1 } else { multiple.strip_suffix("*")?.to_int() else panic("no *") }
-    vector[name.to_int() else panic("no such carrier")] += sign * size
+    (size, name) = read_term(words[at])
+    carrier = site.transmitters.find_where(tx => tx.name == name) else panic("no such carrier")
+    vector[carrier] += sign * size
   }
 
   vector
 }
 
-// No product of these seven carriers is at zero, so the band takes every shape of formula.
-test "each printed formula works out to the order and the frequency that are printed beside it" {
-  carriers = [3, 0, 6, 1, 5, 2, 4].map(power => 15.pow(power))
+// Returns the multiple and the name in a word such as `A`, `2*A` or `-A`.
+fn read_term(word: Str) -> (Int, Str) {
+  if word.cut('*') is (multiple, some(name)) and multiple.to_int() is some(size) {
+    return (size, name)
+  }
+
+  if word.strip_prefix("-") is some(name) { (-1, name) } else { (1, word.trim_prefix("+")) }
+}
+
+// Checks each listed formula against the order and frequency beside it, and returns their vectors.
+fn work_out_formulas(site: Site) -> List<Vector> {
   var printed = List<Vector>()
-  for line in report_on(site_of(carriers, [(0, Int.max_value())]), 100_000).lines() {
-    words = line.words().list()
+  for line in report_on(site, 100_000).lines() {
+    words = unicode.words(line)
     ["order", order, hertz, "Hz", ..] = words else continue
-    vector = read_formula(words[4..], carriers.size)
-    sum = List.filled_by(carriers.size, carrier => vector[carrier] * carriers[carrier]).sum()
+    vector = read_formula(words[4..], site)
+    sum = List.filled_by(vector.size, at => vector[at] * site.transmitters[at].hertz).sum()
     expect sum.with_commas() == hertz and "{model.order_of(vector)}" == order
     printed.push(model.either_sign(vector))
   }
 
-  expect printed.sorted() == model.all_products(carriers.size).sorted()
+  printed.sorted()
+}
+
+// No product of these seven carriers is at zero, so the band takes every shape of formula.
+test "each printed formula works out to the order and the frequency that are printed beside it" {
+  carriers = [3, 0, 6, 1, 5, 2, 4].map(power => 15.pow(power))
+  site = site_of(carriers, [(0, Int.max_value())])
+  expect work_out_formulas(site) == model.all_products(carriers.size).sorted()
+}
+
+// Every name is tried that's up to three of these.
+const name_pieces: List<Text> = ["", "A", "2", "*", "+", "-", "\u{a0}"]
+
+test "whatever name a site is accepted with, its formulas read as the products that they are" {
+  last = name_pieces[each(1..name_pieces.size)]
+  for first in name_pieces {
+    for second in name_pieces {
+      name = first + second + last
+      site = parse_site("tx A 1\ntx {name} 15\nrx R 0 105\n") catch _ { continue }
+      expect work_out_formulas(site) == model.all_products(2).sorted()
+    }
+  }
 }
