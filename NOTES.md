@@ -30,8 +30,9 @@
 - A carrier is from 1 to 1,317,624,576,693,539,401 Hz, so that seven add up within 64 bits. A band's
   edges are from 0 to 2^63 - 1, and may be equal.
 - A name is one word, with no `#` or control character. No two transmitters share one, nor two
-  receivers, but a transmitter and a receiver may. A formula has the names as they're written,
-  even one such as `2*A` that looks like arithmetic.
+  receivers, but a transmitter and a receiver may.
+- A transmitter's name can't read as part of a formula. It can't start with `+`, `-` or a multiple
+  such as `2*`, or have a no-break or other Unicode space. `D*Star` and `2m-Link` are accepted.
 - `#` starts a comment anywhere on a line. Lines end with LF or CR LF. Any other line break that
   splits a line, such as a bare CR or U+2028, is refused, even in a comment.
 - The first wrong line stops the run, and is reported by its number.

@@ -17,6 +17,7 @@ pub table Problem  | message: Str {
   stray_break      | "lines must end with LF or CR LF, and no other kind of line break"
   unknown_line     | "expected `tx NAME HERTZ` or `rx NAME LOW HIGH`"
   unprintable_name | "the name has a control character"
+  formula_name     | "a transmitter's name can't have a space, or start like `+A`, `-A` or `2*A`"
   repeated_name    | "the name is already in use"
   not_hertz        | "a frequency must be whole hertz, in digits only"
   too_high         | "the frequency is too high to work with exactly"
@@ -37,6 +38,7 @@ fn Site.add_line(edit self, line: [u8]) {
     [] => {}
     ["tx", name, hertz] => {
       check_name(name)
+      if reads_as_formula(name) { fail Problem.formula_name }
       if @transmitters.any(other => other.name == name) { fail Problem.repeated_name }
       @transmitters.push(Transmitter { name, hertz: parse_carrier(hertz) })
     }
@@ -57,6 +59,14 @@ fn check_name(name: Str) {
   for char in name.chars {
     if char.is_unsafe_to_print() { fail Problem.unprintable_name }
   }
+}
+
+// The report writes formulas such as `2*A - B` with the transmitters' names as they are.
+fn reads_as_formula(name: Str) -> Bool {
+  (before_star, after_star) = name.cut('*')
+  has_multiple = after_star is not none and before_star.to_u64() is not none
+  has_sign = name.starts_with("+") or name.starts_with("-")
+  has_multiple or has_sign or name.chars.any(char => char.is_space())
 }
 
 fn parse_hertz(digits: Str) -> Int {

@@ -31,6 +31,14 @@ test problem_with {
   "\u{c}tx B 1"                => none
   "tx B\u{1b} 1"               => :unprintable_name
   "rx S\u{202e} 1 2"           => :unprintable_name
+  "tx 2*A 1"                   => :formula_name
+  "tx -A 1"                    => :formula_name
+  "tx + 1"                     => :formula_name
+  "tx A\u{a0}-\u{a0}B 1"       => :formula_name
+  "tx D*Star 1"                => none
+  "tx 2m-Link+ 1"              => none
+  "tx 154 1"                   => none
+  "rx 2*A 1 2"                 => none
   "tx A 2"                     => :repeated_name
   "rx R 3 4"                   => :repeated_name
   "tx B 146.52"                => :not_hertz
