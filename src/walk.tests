@@ -53,3 +53,9 @@ test "the highest frequencies are exact" {
   expect by_order([top, top - 1], 7 * top, 7 * top) == [0, 0, 0, 0, 0, 0, 1]
   expect by_order([top, top - 1], 1, 2) == [0, 1, 0, 1, 0, 0, 0]
 }
+
+test "a band with no upper limit doesn't have each product compared with every channel" {
+  channels = [(150_000_000, 150_012_500), (450_000_000, 450_025_000)]
+  site = site_of([151_000_000, 460_000_000], channels + [(9_000_000_000, Int.max_value())])
+  expect Survey.new(site, 0).index.near(each(151_000_000, 309_000_000, 7 * 460_000_000)).is_empty()
+}
