@@ -59,3 +59,20 @@ test "a band with no upper limit doesn't have each product compared with every c
   site = site_of([151_000_000, 460_000_000], channels + [(9_000_000_000, Int.max_value())])
   expect Survey.new(site, 0).index.near(each(151_000_000, 309_000_000, 7 * 460_000_000)).is_empty()
 }
+
+test "a product is only compared with bands that are close to it, whatever other bands there are" (
+  carriers: FewCarriers,
+  bands: FewBands,
+) {
+  site = site_of(carriers, bands.map(band => (band.low, band.high)))
+  index = Survey.new(site, 0).index
+  products = model.all_products(carriers.size).map(vector => Int(model.hertz_of(vector, site)))
+  for hertz in products {
+    for position in index.near(hertz) {
+      // That's within the band's own width, or a ten-thousandth of the highest product's frequency.
+      band = bands[position]
+      distance = max(band.low - hertz, hertz - band.high)
+      expect distance <= max(band.high - band.low, (try products.max()) / 10_000)
+    }
+  }
+}
