@@ -10,36 +10,44 @@ type Shift = Int where 0 <= it <= 63
 // cell takes all the higher frequencies too.
 pub type BandIndex { pub readonly bands: List<Passband>, shift: Shift, cells: List<List<Size>> }
   where cells.size > 0
-  claim every band in @bands { band.high >> @shift < @cells.size }
   claim every cell, positions in @cells {
     every position: Size {
       positions.count_of(position)
-        == Int(position < @bands.size and touches(@bands[position], cell, @shift))
+        == Int(position < @bands.size and touches(@bands[position], cell, @shift, @cells.size - 1))
     }
   }
 
-spec fn touches(band: Passband, cell: Int, shift: Shift) -> Bool {
-  band.low >> shift <= cell <= band.high >> shift
+inline fn cell_of(hertz: Int, shift: Shift, last_cell: Int) -> Int {
+  min(hertz >> shift, last_cell)
 }
 
-pub fn BandIndex.new(take bands: List<Passband>) -> BandIndex {
+spec fn touches(band: Passband, cell: Int, shift: Shift, last_cell: Int) -> Bool {
+  cell_of(band.low, shift, last_cell) <= cell <= cell_of(band.high, shift, last_cell)
+}
+
+// No cells are spent on frequencies above `reach`, so looking one of those up may be slow.
+pub fn BandIndex.new(take bands: List<Passband>, reach: Int) -> BandIndex {
+  require reach >= 0
   claim result.bands == old bands
 
-  shift = choose_shift(bands)
-  var cells = List.filled(cell_count(bands, shift), List<Size>())
+  top = min(bands.map(band => band.high).max() else 0, reach)
+  shift = choose_shift(bands, top)
+  last_cell = (top >> shift) + 1  // If every band is below it, most products stop at this lookup.
+  var cells = List.filled(last_cell + 1, List<Size>())
   for position, band in bands {
     invariant every cell, positions in cells {
       every other: Size {
-        positions.count_of(other) == Int(other < position and touches(bands[other], cell, shift))
+        positions.count_of(other)
+          == Int(other < position and touches(bands[other], cell, shift, last_cell))
       }
     }
 
-    for next in band.low >> shift..(band.high >> shift) + 1 {
+    for next in cell_of(band.low, shift, last_cell)..cell_of(band.high, shift, last_cell) + 1 {
       invariant every cell, positions in cells {
         every other: Size {
           positions.count_of(other) == Int(
             (other < position or (other == position and cell < next))
-              and touches(bands[other], cell, shift)
+              and touches(bands[other], cell, shift, last_cell)
           )
         }
       }
@@ -58,21 +66,17 @@ pub inline fn BandIndex.near(self, hertz: Int) -> [Size] {
     if band.low <= hertz <= band.high { result.count_of(position) == 1 }
   }
 
-  @cells[min(hertz >> @shift, @cells.size - 1)]
+  @cells[cell_of(hertz, @shift, @cells.size - 1)]
 }
 
-// There's one cell above every band, since most products are up there.
-fn cell_count(bands: [Passband], shift: Shift) -> Int { (top_edge(bands) >> shift) + 2 }
-
-fn top_edge(bands: [Passband]) -> Int { bands.map(band => band.high).max() else 0 }
-
-// Makes the cells about half as wide as the narrowest band, or wider if that would take too many.
-fn choose_shift(bands: [Passband]) -> Shift {
+// Makes the cells about half as wide as the narrowest band, or wider if it would take too many to
+// get up to `top`.
+fn choose_shift(bands: [Passband], top: Int) -> Shift {
   narrowest = bands.map(band => band.high - band.low).min() else 0
   for shift in 0..63 {
     if narrowest >> shift <= 2
-        and top_edge(bands) >> shift <= max_entries
-        and bands.sum(band => (band.high - band.low) >> shift) <= max_entries {
+        and top >> shift <= max_entries
+        and bands.sum(band => (min(band.high, top) - min(band.low, top)) >> shift) <= max_entries {
       return shift
     }
   }

@@ -2,7 +2,8 @@
 import ./band_index { BandIndex }
 import ./exact { carriers_of, fits, lands }
 import ./product {
-  Order, Step, descends, is_product, is_spelling, may_follow, signed_hertz, step_hertz, sum_of,
+  Order, Step, descends, is_product, is_spelling, max_order, may_follow, signed_hertz, step_hertz,
+  sum_of,
 }
 import ./site { Site }
 import ./split { Share }
@@ -25,7 +26,8 @@ pub fn Survey.new(site: Site, list_limit: Int) -> Survey {
   claim result.site.value == site
 
   carriers: List<Int> = site.transmitters.map(transmitter => transmitter.hertz)
-  index = BandIndex.new(site.receivers.map(receiver => receiver.band))
+  highest_product = max_order * (carriers.max() else 0)
+  index = BandIndex.new(site.receivers.map(receiver => receiver.band), highest_product)
   Survey { site: Frozen.of(site), step_hertz: step_hertz(carriers), carriers, index, list_limit }
 }
 
