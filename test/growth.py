@@ -23,6 +23,23 @@ def census(case, lines, *options, exit_code=0):
     return run.stdout + run.stderr
 
 
+# The wrong line comes after all the names have been checked, and spares us the census.
+transmitters = [f"tx T{index:06} {index + 1}" for index in range(SIZE)]
+assert f"line {SIZE + 1}:" in census("many transmitters", transmitters + ["tx"], exit_code=1)
+
 sweep = [f"rx R{index:06} {12_500 * index} {12_500 * index + 12_499}" for index in range(SIZE)]
 report = census("many receivers", ["tx A 150000000"] + sweep)
 assert report.count("\nReceiver ") == SIZE and report.count(": 1 product\n") == 7
+
+alike = [f"rx R{index:06} 0 1000000000" for index in range(SIZE)]
+report = census("many receivers of one band", ["tx A 1000000000"] + alike)
+assert report.count(" Hz  A\n") == SIZE
+
+assert " of 1 transmitter," in census("many comments", ["# Unused", ""] * SIZE + ["tx A 1"])
+
+name = "A" * 10 * SIZE
+assert f" Hz  2*{name}\n" in census("a long name", [f"tx {name} 1  # {name}", "rx R 2 2"])
+
+# These eleven carriers make nearly 400,000 products, whose frequencies often tie.
+crowd = [f"tx T{index} {1000 + index}" for index in range(11)] + ["rx R 1 10000"]
+assert census("a long list", crowd, "--list", str(SIZE)).count(" Hz  ") == SIZE
