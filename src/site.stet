@@ -27,8 +27,11 @@ pub table Problem  | message: Str {
 
 pub data InvalidLine { number: Int, problem: Problem }
 
+// The names that earlier lines have used.
+data Names { transmitters: Set<Text> = Set(), receivers: Set<Text> = Set() }
+
 // Adds the next line of a site's file, which may be blank or have a comment after a `#`.
-fn Site.add_line(edit self, line: [u8]) {
+fn Site.add_line(edit self, line: [u8], edit names: Names) {
   // Otherwise a comment would swallow what an editor shows as the lines after it.
   if has_line_break(line.trim()) { fail Problem.stray_break }
 
@@ -39,12 +42,12 @@ fn Site.add_line(edit self, line: [u8]) {
     ["tx", name, hertz] => {
       check_name(name)
       if reads_as_formula(name) { fail Problem.formula_name }
-      if @transmitters.any(other => other.name == name) { fail Problem.repeated_name }
+      if not names.transmitters.add(name) { fail Problem.repeated_name }
       @transmitters.push(Transmitter { name, hertz: parse_carrier(hertz) })
     }
     ["rx", name, low, high] => {
       check_name(name)
-      if @receivers.any(other => other.name == name) { fail Problem.repeated_name }
+      if not names.receivers.add(name) { fail Problem.repeated_name }
       @receivers.push(Receiver { name, band: parse_band(low, high) })
     }
     else => fail Problem.unknown_line
@@ -90,9 +93,11 @@ fn parse_band(low_digits: Str, high_digits: Str) -> Passband {
 // Fails at the first line that's wrong, since a census of part of a site would mislead.
 pub fn parse_site(file: [u8]) -> Site {
   byte_order_mark = "\u{feff}"
-  var site = Site {}
+  var site = Site {}, names = Names {}
   for index, line in (file.strip_prefix(byte_order_mark) else file).split('\n').list() {
-    site.add_line(line) catch problem { fail InvalidLine { number: index + 1, problem } }
+    site.add_line(line, edit names) catch problem {
+      fail InvalidLine { number: index + 1, problem }
+    }
   }
 
   site
