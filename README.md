@@ -72,9 +72,10 @@ The work is cut into *shares*. Tasks count the shares, and one tallying task add
 - The tally's counts by order and by carrier are those of the products that it has (src/tally.stet).
 - A product that's kept to be spelled out is one of that receiver's, is kept only once, and has its
   true frequency (src/tally.stet, src/exact.stet).
-- A run that succeeds has printed one whole report, made from such a tally of the site that the
-  parser returned. One that fails doesn't exit with 0, and one whose census is cut short prints no
-  report and exits with 4 (src/main.stet).
+- Apart from `--help`, a run that exits with 0 has printed one whole report and nothing else. It's
+  made from such a tally of the site that the parser returned, when given all that was read. Any
+  failure, including a wrong option, has another exit code. A run whose census is cut short prints
+  nothing on standard output, and exits with 4 (src/main.stet).
 
 The proofs start at the parsed site, and stop at the tally that's handed to src/report.stet. They
 don't say that a census finishes.

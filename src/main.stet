@@ -35,7 +35,12 @@ fn read_site(file: cli.File?) -> Site {
 }
 
 fn run(options: Options) {
-  // What's printed is one whole report, on the site that was read.
+  // What's printed is one whole report, on all of the site that the user named.
+  claim before io.reader_or_stdin(path) { path == options.file?.path() }
+  claim before parse_site(file) {
+    any io.Reader.read_all(_, _) returned contents { contents == file }
+  }
+
   claim before report(reported, _) {
     any parse_site(_) returned parsed { parsed == reported }
   }
@@ -63,9 +68,13 @@ fn report_error(exit_code: u8, message: Str) -> u8 {
 }
 
 fn main() -> u8 {
-  // Reading the options fails for --help too.
-  claim if result == 0 { run returned _ or cli.read<Options> failed _ }
+  // With --help, reading the options ends the program, so that isn't a result.
+  claim (result == 0) == (run returned _)
   claim if take_census failed _ { result == 4 }
+
+  // Apart from the help, one run's report is all that's printed.
+  claim run.calls.size <= 1
+  claim never uses Stdout except [run, cli.read, cli.report]
 
   options = cli.read<Options>("census") catch e { return cli.report(e) }
   run(options) catch failure {
