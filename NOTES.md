@@ -7,6 +7,13 @@
 - **How much does "from which carriers" ask for?** Millions of products can land in one receiver,
   which is too many to read. So the report says how many of each order each carrier takes part in,
   and spells out only the lowest-order products, as many as the user asks for.
+- **Should a site that may have been cut short be refused?** The format has no closing line, so a
+  file or a pipe that stops early looks like a smaller site, even in the middle of its last number.
+  Empty input gives "Examined 0 products" and exits with 0. Requiring a last LF, a transmitter and a
+  receiver would catch some of that, but would also refuse some sites that are whole.
+- **Should names that look alike be refused?** Names are compared byte for byte. So two that differ
+  only by an invisible character, or by how an accent is encoded, are two carriers that print alike.
+  Their counts are right. The alternative is to allow only ASCII in a name.
 
 ## Rules that must always hold
 1. Every product of order up to seven is counted exactly once, and nothing else is counted. A vector
@@ -26,7 +33,9 @@
 - "Examined" counts every product, including those at zero frequency or in no passband.
 - Receivers and carriers are reported in the file's order. A carrier that takes part in none of a
   receiver's products has no row there.
-- Products are listed by order, then by frequency, and then by which has the earlier carriers.
+- Products are listed by order, then by frequency, and then by the first carrier whose coefficient
+  differs, with each product signed so that its own first carrier is added. Adding it comes before
+  subtracting it, a larger multiple before a smaller, and leaving it out comes last.
 - A carrier is from 1 to 1,317,624,576,693,539,401 Hz, so that seven add up within 64 bits. A band's
   edges are from 0 to 2^63 - 1, and may be equal.
 - A name is one word, with no `#` or control character. No two transmitters share one, nor two

@@ -45,7 +45,8 @@ were switched off. With no file, the site is read from standard input.
 
 It exits with 1 for a mistake in the site, 2 for a wrong option or an unreadable file, 3 if the
 report couldn't be written, and 4 if the census was cut short from within. A signal such as Ctrl-C
-ends it in the usual way. A census that doesn't finish prints no report.
+ends it in the usual way. So does a closed pipe, as after `| head`, with 141. A census that doesn't
+finish prints no report.
 
 The work grows with nearly the seventh power of the number of transmitters. These times are for four
 cores, and as many narrow receivers as transmitters. Memory stays under 20 MB, unless the lists are
@@ -87,9 +88,12 @@ rely on these checks, since they can't follow a message from one task to another
 **Only tested:**
 - That a census finishes. Simulated runs reorder and cancel the tasks, and check throughout that no
   vector has been tallied twice.
-- Reading the site, to its last line.
+- Reading the site, to its last line and however its lines end.
 - That the products spelled out are the lowest, and as many as were asked for.
 - Turning the tally into text, including the formulas, and the number after "Examined".
+- That no accepted name makes a formula read as another product's.
+- That the time keeps in step with the site's length, and that a product is only compared with the
+  bands that are near it.
 - That nothing overflows, up to the highest frequencies that are accepted. An overflow would stop
   the program, and not give a wrong count.
 

@@ -35,12 +35,13 @@ fn read_site(file: cli.File?) -> Site {
 }
 
 fn run(options: Options) {
-  // What's printed is one whole report, on all of the site that the user named.
+  // It opens the file that the user named, and parses all that it reads.
   claim before io.reader_or_stdin(path) { path == options.file?.path() }
   claim before parse_site(file) {
     any io.Reader.read_all(_, _) returned contents { contents == file }
   }
 
+  // What's printed is one whole report, on the site that was read.
   claim before report(reported, _) {
     any parse_site(_) returned parsed { parsed == reported }
   }
