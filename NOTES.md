@@ -1,19 +1,7 @@
 # Notes
 
 ## Open questions about the spec
-- **Is a carrier by itself a product?** The spec gives no lowest order, and its definition admits
-  order 1. So a transmitter inside a passband counts as a product of order 1, and a harmonic such as
-  3A counts too. Orders are reported apart, so a reader who disagrees can leave order 1 out.
-- **How much does "from which carriers" ask for?** Millions of products can land in one receiver,
-  which is too many to read. So the report says how many of each order each carrier takes part in,
-  and spells out only the lowest-order products, as many as the user asks for.
-- **Should a site that may have been cut short be refused?** The format has no closing line, so a
-  file or a pipe that stops early looks like a smaller site, even in the middle of its last number.
-  Empty input gives "Examined 0 products" and exits with 0. Requiring a last LF, a transmitter and a
-  receiver would catch some of that, but would also refuse some sites that are whole.
-- **Should names that look alike be refused?** Names are compared byte for byte. So two that differ
-  only by an invisible character, or by how an accent is encoded, are two carriers that print alike.
-  Their counts are right. The alternative is to allow only ASCII in a name.
+None.
 
 ## Rules that must always hold
 1. Every product of order up to seven is counted exactly once, and nothing else is counted. A vector
@@ -24,8 +12,15 @@
 4. A product at zero frequency is never reported, even if a passband starts at 0 Hz.
 5. A product is put down to its own order and its own carriers, and to no others.
 6. I never get a report on part of my site, or on part of the products, that looks like a whole one.
+7. A candidate's new hits are exactly those that the census would gain if I added it, each counted
+   once.
+8. A candidate's hits never depend on the other candidates, and the ranking is the same whatever the
+   number of tasks or the split.
+9. No candidate is ranked above one that has fewer new hits at the lowest order where they differ.
 
 ## Other rules
+- A lone carrier is a product of order 1, and its harmonics are products too.
+- "From which carriers" is answered by the `with` rows and the limited list.
 - A product's frequency is its sum without the sign. It's printed with the sign that makes the sum
   positive, with the terms that it adds first.
 - Passbands may overlap, and a product then counts in each.
@@ -39,10 +34,19 @@
 - A carrier is from 1 to 1,317,624,576,693,539,401 Hz, so that seven add up within 64 bits. A band's
   edges are from 0 to 2^63 - 1, and may be equal.
 - A name is one word, with no `#` or control character. No two transmitters share one, nor two
-  receivers, but a transmitter and a receiver may.
+  receivers, but a transmitter and a receiver may. A candidate shares its name with nothing else,
+  and the later line is the wrong one.
 - A transmitter's name can't read as part of a formula. It can't start with `+`, `-` or a multiple
   such as `2*`, or have a no-break or other Unicode space. `D*Star` and `2m-Link` are accepted.
 - `#` starts a comment anywhere on a line. Lines end with LF or CR LF. Any other line break that
   splits a line, such as a bare CR or U+2028, is refused, even in a comment.
 - The first wrong line stops the run, and is reported by its number.
 - A site may have no transmitters or no receivers.
+- A candidate's name and frequency follow a transmitter's rules, and its band a receiver's. They're
+  checked without `--rank` too, but change nothing in the census.
+- A candidate is judged as the site's last transmitter, and its receiver as the last receiver. A
+  product in two passbands is two hits.
+- Candidates with the same counts at all seven orders share a rank (1, 1, 3), in the file's order.
+- A candidate's `in` rows are in the file's order, with its own receiver last. A receiver with no
+  new hits has no row. Its hits are listed as products are, and then by receiver, as the rows are.
+- `--rank` with no candidate is a mistake in the site. It needs no transmitters or receivers.
