@@ -151,6 +151,30 @@ test "a transmitter can't be named like another's harmonic" with scenarios {
   })
 }
 
+test "a census checks the candidates' lines, and otherwise ignores them" with scenarios {
+  expected = """
+    Examined 56 products of 2 transmitters, up to order 7.
+
+    Receiver R, 70 to 70 Hz: 1 product
+      order     1  2  3  4  5  6  7  total
+      products  0  0  1  0  0  0  0      1
+      with A    0  0  1  0  0  0  0      1
+      with B    0  0  1  0  0  0  0      1
+
+      order 3  70 Hz  2*A - B
+
+    """
+  with_tool(() => {
+    expect run_command("", input: "tx A 100\ntx B 130\nrx R 70 70\ntry C 70 30 30\n")
+      == CommandResult { stdout: expected }
+
+    expect run_command("", input: "tx A 100\ntry B 130 70\n") == CommandResult {
+      exit_code: 1,
+      stderr: "census: line 2: expected `try NAME HERTZ` or `try NAME HERTZ LOW HIGH`\n",
+    }
+  })
+}
+
 test "the report doesn't depend on the order in which tasks run" with scenarios {
   with_tool(() => {
     result = simulate(only: [], () => run_command("--tasks 3 pair"))

@@ -10,12 +10,21 @@ pub data Passband { low: Int, high: Int } where 0 <= low <= high
 
 pub data Transmitter { name: Text, hertz: CarrierHertz }
 pub data Receiver { name: Text, band: Passband }
-pub data Site { transmitters: List<Transmitter> = [], receivers: List<Receiver> = [] }
+
+// A transmitter that might be added. If it has a band it's a repeater, with a receiver of its own.
+pub data Candidate { name: Text, hertz: CarrierHertz, band: Passband? = none }
+
+pub data Site {
+  transmitters: List<Transmitter> = [],
+  receivers: List<Receiver> = [],
+  candidates: List<Candidate> = [],
+}
 
 pub table Problem  | message: Str {
   not_utf8         | "the line isn't UTF-8"
   stray_break      | "lines must end with LF or CR LF, and no other kind of line break"
   unknown_line     | "expected `tx NAME HERTZ` or `rx NAME LOW HIGH`"
+  malformed_try    | "expected `try NAME HERTZ` or `try NAME HERTZ LOW HIGH`"
   unprintable_name | "the name has a control character"
   formula_name     | "a transmitter's name can't have a space, or start like `+A`, `-A` or `2*A`"
   repeated_name    | "the name is already in use"
@@ -27,8 +36,25 @@ pub table Problem  | message: Str {
 
 pub data InvalidLine { number: Int, problem: Problem }
 
-// The names that earlier lines have used.
+// The names that earlier lines have used. A candidate's is in both sets, since nothing may share
+// it.
 data Names { transmitters: Set<Text> = Set(), receivers: Set<Text> = Set() }
+
+fn Names.add_transmitter(edit self, name: Str) {
+  check_name(name)
+  if reads_as_formula(name) { fail Problem.formula_name }
+  if not @transmitters.add(name) { fail Problem.repeated_name }
+}
+
+fn Names.add_receiver(edit self, name: Str) {
+  check_name(name)
+  if not @receivers.add(name) { fail Problem.repeated_name }
+}
+
+fn Names.add_candidate(edit self, name: Str) {
+  @add_transmitter(name)
+  @add_receiver(name)
+}
 
 // Adds the next line of a site's file, which may be blank or have a comment after a `#`.
 fn Site.add_line(edit self, line: [u8], edit names: Names) {
@@ -40,16 +66,22 @@ fn Site.add_line(edit self, line: [u8], edit names: Names) {
   match text.words().list() {
     [] => {}
     ["tx", name, hertz] => {
-      check_name(name)
-      if reads_as_formula(name) { fail Problem.formula_name }
-      if not names.transmitters.add(name) { fail Problem.repeated_name }
+      names.add_transmitter(name)
       @transmitters.push(Transmitter { name, hertz: parse_carrier(hertz) })
     }
     ["rx", name, low, high] => {
-      check_name(name)
-      if not names.receivers.add(name) { fail Problem.repeated_name }
+      names.add_receiver(name)
       @receivers.push(Receiver { name, band: parse_band(low, high) })
     }
+    ["try", name, hertz] => {
+      names.add_candidate(name)
+      @candidates.push(Candidate { name, hertz: parse_carrier(hertz) })
+    }
+    ["try", name, hertz, low, high] => {
+      names.add_candidate(name)
+      @candidates.push(Candidate { name, hertz: parse_carrier(hertz), band: parse_band(low, high) })
+    }
+    ["try", ..] => fail Problem.malformed_try
     else => fail Problem.unknown_line
   }
 }

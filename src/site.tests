@@ -53,6 +53,36 @@ test problem_with {
   "rx S 0 9223372036854775808" => :too_high
 }
 
+test "a candidate follows a transmitter's rules, and its band a receiver's" {
+  cases: List<(Text, Problem?)> = [
+    ("try C 1", none),
+    ("try C 1317624576693539401 0 9223372036854775807", none),
+    ("try", :malformed_try),
+    ("try C", :malformed_try),
+    ("try C 1 2", :malformed_try),
+    ("try C 1 2 3 4", :malformed_try),
+    ("try C\u{1b} 1", :unprintable_name),
+    ("try 2*A 1", :formula_name),
+    ("try -A 1 2 3", :formula_name),
+    ("try C 0", :zero_carrier),
+    ("try C 0 2 3", :zero_carrier),
+    ("try C 1.5", :not_hertz),
+    ("try C 1 2 3k", :not_hertz),
+    ("try C 1317624576693539402", :too_high),
+    ("try C 1 0 9223372036854775808", :too_high),
+    ("try C 1 3 2", :reversed_band),
+  ]
+
+  for (line, problem) in cases { expect problem_with(line) == problem }
+}
+
+test "a candidate shares its name with nothing, and the later line is the wrong one" {
+  candidate = each("try X 1", "try X 1 2 3")
+  other = each("tx X 4", "rx X 5 6", "try X 7", "try X 7 8 9")
+  file = each("{candidate}\ntry Y 1\n{other}", "{other}\ntry Y 1\n{candidate}")
+  expect parse_site(file) fails InvalidLine { number: 3, problem: :repeated_name }
+}
+
 test "a comment doesn't hide the line after a Unicode line separator" {
   file = "tx A 100  # east mast\u{2028}tx B 130\nrx R 30 30\n"
   expect parse_site(file) fails InvalidLine { number: 1, .. }
@@ -85,7 +115,7 @@ table Filler    | text: Str {
   empty_comment | "#\r\n"
 }
 
-type Line = tx(CarrierHertz) | rx(Passband) | filler(Filler)
+type Line = tx(CarrierHertz) | rx(Passband) | candidate(CarrierHertz, Passband?) | filler(Filler)
 
 // Returns a file with these lines, and the site that it describes.
 fn write_lines(lines: [Line]) -> (Text, Site) {
@@ -101,6 +131,11 @@ fn write_lines(lines: [Line]) -> (Text, Site) {
       :rx(band) => {
         file.add("rx {name} {band.low} {band.high}{ending}")
         site.receivers.push(Receiver { name, band })
+      }
+      :candidate(hertz, band) => {
+        edges = if band is some(own) { " {own.low} {own.high}" } else { "" }
+        file.add("try {name} {hertz}{edges}{ending}")
+        site.candidates.push(Candidate { name, hertz, band })
       }
       :filler(filler) => file.add(filler.text)
     }
