@@ -3,7 +3,7 @@
 import cores
 import tasks
 import server/mailbox
-import ./exact { is_exact }
+import ./exact { is_exact, is_exact_from }
 import ./ledger { Counted, Dealt, Ledger, count }
 import ./product { Order }
 import ./site { Site }
@@ -31,12 +31,18 @@ pub fn take_census(site: Site, list_limit: Int, plan: Plan) -> Tally {
   // Whatever the plan is, and in whatever order the tasks run.
   claim if succeeds { is_exact(site, result) }
 
-  take_watched_census(site, list_limit, plan, _ => {})
+  take_watched_census(Survey.new(site, list_limit), plan, _ => {})
+}
+
+// Counts only the products that have a carrier from `first_new` on, which takes less time.
+pub fn take_census_from(site: Site, first_new: Size, list_limit: Int, plan: Plan) -> Tally {
+  claim if succeeds { is_exact_from(site, first_new, result) }
+
+  take_watched_census(Survey.new(site, list_limit, first_new), plan, _ => {})
 }
 
 // The tallying task shows `watch` its total each time that it has added a share.
-fn take_watched_census(site: Site, list_limit: Int, plan: Plan, watch: fn(Tally)) -> Tally {
-  survey = Survey.new(site, list_limit)
+fn take_watched_census(survey: Survey, plan: Plan, watch: fn(Tally)) -> Tally {
   var ledger = Ledger.new(survey, plan.split_depth)
   task_count = min(plan.task_count, ledger.share_count())
   with Tallier = mailbox.new() {

@@ -13,6 +13,25 @@ test "any number of tasks and any split give the model's counts" (
   expect as_census(take_census(site, 9, Plan { task_count, split_depth })) == model.census(site, 9)
 }
 
+test "a census of the new carriers has the products that they take part in, and no others" (
+  crowded: CrowdedSite,
+  task_count: FewTasks,
+  split_depth: Order,
+  pick: u8,
+) {
+  site = crowded.site()
+  first_new = pick % (site.transmitters.size + 1)
+  found = as_census(take_census_from(site, first_new, 2000, Plan { task_count, split_depth }))
+  expect found.examined
+    == model.all_products(site.transmitters.size).size - model.all_products(first_new).size
+
+  for receiver, findings in model.census(site, 2000).receivers {
+    expected = findings.listed.filter(((vector, _)) => vector[first_new..].any(n => n != 0))
+    expect found.receivers[receiver].listed == expected
+    expect found.receivers[receiver].by_order.sum() == expected.size
+  }
+}
+
 // Eight carriers leave a choice of which seven take part. The first site's products often tie or
 // cancel. No two of the second's have one frequency, and its band is around the sums of the top
 // five to seven carriers.
@@ -56,7 +75,7 @@ test "a census that's canceled partway fails, and gives no partial counts" {
   last_share = each(1..=9)
   stop = tasks.Notify.new()
   expect tasks.cancel_on_wake(stop, () => {
-    take_watched_census(busy_site(), 9, Plan { task_count: 3 }, _ => {
+    take_watched_census(Survey.new(busy_site(), 9), Plan { task_count: 3 }, _ => {
       shares_tallied += 1
       if shares_tallied == last_share { stop.wake_all() }
     })
@@ -82,7 +101,7 @@ fn LatestTotal.has_no_repeats(self) -> Bool {
 fn open_site() -> Site { site_of([1, 15, 225], [(0, 7 * 225)]) }
 
 fn take_census_in_view(plan: Plan) -> Tally {
-  take_watched_census(open_site(), 1000, plan, total => {
+  take_watched_census(Survey.new(open_site(), 1000), plan, total => {
     Watched.show(as_census(total).receivers)
     _ = tasks.sleep(1ms)  // This lets calls queue up, and a deadline come, partway through.
   })

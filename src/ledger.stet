@@ -1,6 +1,6 @@
 // Keeps track of which shares have been tallied, so that the total is exact in whatever order their
 // counts arrive.
-import ./exact { fits, is_exact, lands }
+import ./exact { fits, is_exact_from, newly_lands }
 import ./product { Order, Step, descends, is_product }
 import ./site { Site }
 import ./split { Share, split }
@@ -10,13 +10,13 @@ import ./walk { Survey }
 // A share, and its position in the ledger.
 pub data Dealt { position: Size, share: Share }
 
-// A share's counts. A proof can't follow a value from one task to another, so this says which site
-// and share they're of, and the ledger checks that those are the ones that it dealt.
-pub type Counted { site: Frozen<Site>, dealt: Dealt, tally: Tally }
+// A share's counts. A proof can't follow a value from one task to another, so this says which
+// site, new carriers and share they're of, and the ledger checks that those are its own.
+pub type Counted { site: Frozen<Site>, first_new: Size, dealt: Dealt, tally: Tally }
   claim fits(@site, @tally)
   claim every receiver: Size, steps: List<Step> {
     @tally.times_counted(receiver, steps)
-      == Int(has(@dealt.share, steps, @site) and lands(@site, steps, receiver))
+      == Int(has(@dealt.share, steps, @site) and newly_lands(@site, @first_new, steps, receiver))
   }
 
 spec fn has(share: Share, steps: [Step], site: Site) -> Bool {
@@ -24,13 +24,19 @@ spec fn has(share: Share, steps: [Step], site: Site) -> Bool {
 }
 
 pub fn count(survey: Survey, dealt: Dealt) -> Counted {
-  Counted { site: survey.site, dealt, tally: survey.count_share(dealt.share) }
+  Counted {
+    site: survey.site,
+    first_new: survey.first_new,
+    dealt,
+    tally: survey.count_share(dealt.share),
+  }
 }
 
 data Entry { share: Share, is_tallied: Bool }
 
 pub type Ledger {
   pub readonly site: Frozen<Site>,
+  pub readonly first_new: Size,
   pub readonly total: Tally,
   entries: List<Entry>,
   dealt_count: Size,
@@ -46,7 +52,7 @@ pub type Ledger {
   // The total has just the counts of the shares that have been tallied.
   claim every receiver: Size, steps: List<Step> {
     @total.times_counted(receiver, steps)
-      == if lands(@site, steps, receiver) {
+      == if newly_lands(@site, @first_new, steps, receiver) {
         @entries.count(entry => entry.is_tallied and has(entry.share, steps, @site))
       } else {
         0
@@ -57,11 +63,12 @@ pub type Ledger {
   claim every receiver: Size, steps: List<Step> { @total.times_counted(receiver, steps) <= 1 }
 
 pub fn Ledger.new(survey: Survey, split_depth: Order) -> Ledger {
-  claim result.site == survey.site
+  claim result.site == survey.site and result.first_new == survey.first_new
 
   shares = split(survey.site.transmitters.size, split_depth)
   Ledger {
     site: survey.site,
+    first_new: survey.first_new,
     total: survey.empty_tally(),
     entries: shares.map(share => Entry { share, is_tallied: false }),
     dealt_count: 0,
@@ -79,9 +86,10 @@ pub fn Ledger.deal(edit self) -> Dealt? {
 }
 
 pub fn Ledger.enter(edit self, counted: Counted) {
-  require counted.site == @site, counted.dealt.share == @entries[counted.dealt.position].share
+  require counted.site == @site, counted.first_new == @first_new
+  require counted.dealt.share == @entries[counted.dealt.position].share
   require not @entries[counted.dealt.position].is_tallied
-  claim @site == old @site
+  claim @site == old @site and @first_new == old @first_new
   claim @entries == (old @entries).with_item_at(counted.dealt.position, Entry {
     share: counted.dealt.share,
     is_tallied: true,
@@ -94,7 +102,7 @@ pub fn Ledger.enter(edit self, counted: Counted) {
 // Returns the total, or none if a share is missing from it.
 pub fn Ledger.close(take self) -> Tally? {
   claim (result is none) == (old self).entries.any(entry => not entry.is_tallied)
-  claim if result is some(total) { is_exact((old self).site, total) }
+  claim if result is some(total) { is_exact_from((old self).site, (old self).first_new, total) }
 
   if @entries.all(entry => entry.is_tallied) { @total } else { none }
 }

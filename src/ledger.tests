@@ -55,3 +55,7 @@ test "the counts of another site or another split aren't tallied" {
   expect not accepts(counts_for(Survey.new(other_site, 9), 2)[..1])
   expect not accepts(counts_for(pair_survey(), 1)[..1])
 }
+
+test "the counts of only the new products aren't tallied in a whole census" {
+  expect not accepts(counts_for(Survey.new(pair_survey().site, 9, first_new: 1), 2)[..1])
+}

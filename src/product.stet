@@ -53,6 +53,11 @@ pub spec fn involves(steps: [Int], carrier: Int) -> Bool {
   any step in steps { step / 2 == carrier }
 }
 
+// Says whether the product has a carrier from `first_new` on. Its last step has its last carrier.
+pub spec fn has_new_carrier(steps: [Int], first_new: Int) -> Bool {
+  steps.size > 0 and steps[steps.size - 1] / 2 >= first_new
+}
+
 pub spec fn signed_hertz(step: Int, carriers: [Int]) -> Int {
   hertz = carriers.get(step / 2) else 0
   if step % 2 == 0 { hertz } else { -hertz }

@@ -1,9 +1,9 @@
 // Enumerates the products in one share, and counts those that land in a receiver.
 import ./band_index { BandIndex }
-import ./exact { carriers_of, fits, lands }
+import ./exact { carriers_of, fits, newly_lands }
 import ./product {
-  Order, Step, descends, is_product, is_spelling, max_order, may_follow, signed_hertz, step_hertz,
-  sum_of,
+  Order, Step, carrier_of, descends, has_new_carrier, is_product, is_spelling, max_order,
+  may_follow, signed_hertz, step_hertz, sum_of,
 }
 import ./site { Site }
 import ./split { Share }
@@ -12,6 +12,8 @@ import ./tally { Tally }
 // What every share's walk needs to know of the site.
 pub type Survey {
   pub readonly site: Frozen<Site>,
+  // Only products with a carrier from this one on are counted, so 0 counts them all.
+  pub readonly first_new: Size,
   carriers: List<Int>,
   step_hertz: List<Int>,
   index: BandIndex,
@@ -22,13 +24,20 @@ pub type Survey {
   claim @step_hertz.size == 2 * @carriers.size
   claim every step, hertz in @step_hertz { hertz == signed_hertz(step, @carriers) }
 
-pub fn Survey.new(site: Site, list_limit: Int) -> Survey {
-  claim result.site.value == site
+pub fn Survey.new(site: Site, list_limit: Int, first_new: Size = 0) -> Survey {
+  claim result.site.value == site and result.first_new == first_new
 
   carriers: List<Int> = site.transmitters.map(transmitter => transmitter.hertz)
   highest_product = max_order * (carriers.max() else 0)
   index = BandIndex.new(site.receivers.map(receiver => receiver.band), highest_product)
-  Survey { site: Frozen.of(site), step_hertz: step_hertz(carriers), carriers, index, list_limit }
+  Survey {
+    site: Frozen.of(site),
+    first_new,
+    step_hertz: step_hertz(carriers),
+    carriers,
+    index,
+    list_limit,
+  }
 }
 
 pub fn Survey.empty_tally(self) -> Tally {
@@ -38,8 +47,8 @@ pub fn Survey.empty_tally(self) -> Tally {
   Tally.new(@carriers.size, @index.bands.size, @list_limit)
 }
 
-// Says whether `after` differs from `before` by one count of each chosen product, in each receiver
-// that it lands in.
+// Says whether `after` differs from `before` by one count of each chosen product that's new, in
+// each receiver that it lands in.
 spec fn Survey.has_counted(
   self,
   before: Tally,
@@ -49,7 +58,7 @@ spec fn Survey.has_counted(
   fits(@site, after) and every receiver: Size, steps: List<Step> {
     after.times_counted(receiver, steps)
       == before.times_counted(receiver, steps)
-        + Int(is_chosen(steps) and lands(@site, steps, receiver))
+        + Int(is_chosen(steps) and newly_lands(@site, @first_new, steps, receiver))
   }
 }
 
@@ -61,10 +70,11 @@ pub fn Survey.count_share(self, share: Share) -> Tally {
   require is_spelling(share.stem, @carriers.size)
   claim fits(@site, result)
 
-  // A receiver counts each of the share's products that lands in it once, and nothing else.
+  // A receiver counts each of the share's new products that lands in it once, and nothing else.
   claim every receiver: Size, steps: List<Step> {
     result.times_counted(receiver, steps) == Int(
-      descends(steps, share.stem, share.top_order, @carriers.size) and lands(@site, steps, receiver)
+      descends(steps, share.stem, share.top_order, @carriers.size)
+        and newly_lands(@site, @first_new, steps, receiver)
     )
   }
 
@@ -85,12 +95,15 @@ fn Survey.walk(self, edit product: List<Step>, sum: Int, top_order: Order, edit 
   claim product == old product
   claim @has_counted(old tally, tally, steps => descends(steps, product, top_order, @carriers.size))
 
-  tally.examined += 1
-  @record(product, sum, edit tally)
+  last = product[product.size - 1]
+  if carrier_of(last) >= @first_new {
+    tally.examined += 1
+    @record(product, sum, edit tally)
+  }
+
   if product.size == top_order { return }
   if product.size + 1 == top_order { return @walk_leaves(edit product, sum, edit tally) }
 
-  last = product[product.size - 1]
   for step in last..@step_hertz.size {
     invariant product == old product
     invariant @has_counted(
@@ -117,7 +130,7 @@ fn Survey.walk_leaves(self, edit product: List<Step>, sum: Int, edit tally: Tall
 
   last = product[product.size - 1]
   var examined = 0
-  for step in last..@step_hertz.size {
+  for step in max(last, 2 * @first_new)..@step_hertz.size {
     invariant product == old product
     invariant @has_counted(
       old tally,
@@ -138,7 +151,7 @@ fn Survey.walk_leaves(self, edit product: List<Step>, sum: Int, edit tally: Tall
 }
 
 inline fn Survey.record(self, product: [Step], sum: Int, edit tally: Tally) {
-  proved require is_product(product, @carriers.size)
+  proved require is_product(product, @carriers.size), has_new_carrier(product, @first_new)
   proved require sum == sum_of(product, @carriers), fits(@site, tally)
   claim @has_counted(old tally, tally, steps => steps == product)
 
@@ -150,7 +163,7 @@ inline fn Survey.record(self, product: [Step], sum: Int, edit tally: Tally) {
     invariant every other: Size, steps: List<Step> {
       tally.times_counted(other, steps)
         == (old tally).times_counted(other, steps)
-          + if steps == product and lands(@site, steps, other) {
+          + if steps == product and newly_lands(@site, @first_new, steps, other) {
             near[..at].count_of(other)
           } else {
             0
