@@ -1,7 +1,7 @@
 // Builds sites for tests, and puts the program's answers in the model's terms.
 import ./model { Census, Findings, Vector }
 import ./product { Step, terms }
-import ./site { Passband, Receiver, Site, Transmitter }
+import ./site { Candidate, Passband, Receiver, Site, Transmitter }
 import ./tally { Tally }
 
 pub fn vector_of(product: [Step], carrier_count: Size) -> Vector {
@@ -35,10 +35,24 @@ pub fn site_of(carriers: [Int], bands: [(Int, Int)]) -> Site {
   site
 }
 
+pub fn with_tries(take site: Site, tries: [(Int, (Int, Int)?)]) -> Site {
+  for index, (hertz, edges) in tries {
+    band = edges.map(((a, b)) => Passband { low: min(a, b), high: max(a, b) })
+    site.candidates.push(Candidate { name: "C{index}", hertz, band })
+  }
+
+  site
+}
+
 pub fn file_of(site: Site) -> Text {
   var file = ""
   for tx in site.transmitters { file.add("tx {tx.name} {tx.hertz}\n") }
   for rx in site.receivers { file.add("rx {rx.name} {rx.band.low} {rx.band.high}\n") }
+  for candidate in site.candidates {
+    edges = if candidate.band is some(band) { " {band.low} {band.high}" } else { "" }
+    file.add("try {candidate.name} {candidate.hertz}{edges}\n")
+  }
+
   file
 }
 
@@ -51,4 +65,14 @@ pub data CrowdedSite { carriers: List<Low>, edges: List<(Edge, Edge)> }
 
 pub fn CrowdedSite.site(self) -> Site {
   site_of(@carriers, @edges.map(((a, b)) => (min(a, b), max(a, b))))
+}
+
+pub data CrowdedTrial { crowded: CrowdedSite, tries: List<(Low, (Edge, Edge)?)> }
+  where 1 <= tries.size <= 4
+
+pub fn CrowdedTrial.site(self) -> Site {
+  with_tries(
+    @crowded.site(),
+    @tries.map(((hertz, edges)) => (Int(hertz), edges.map(((a, b)) => (Int(a), Int(b))))),
+  )
 }

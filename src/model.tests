@@ -1,5 +1,5 @@
 // A slow census in the words of SPEC.md, for tests to compare with. It calls none of the program.
-import ./site { Passband, Site }
+import ./site { Candidate, Passband, Receiver, Site, Transmitter }
 
 // A coefficient for each carrier.
 pub type Vector = List<Int>
@@ -74,5 +74,36 @@ pub fn census(site: Site, list_limit: Size) -> Census {
   Census {
     examined: all_products(site.transmitters.size).size,
     receivers: site.receivers.map(receiver => findings_in(receiver.band, site, list_limit)),
+  }
+}
+
+// The site with the candidate as its last transmitter, and its receiver as the last receiver.
+pub fn built(site: Site, candidate: Candidate) -> Site {
+  Candidate { name, hertz, band: own_band } = copy candidate
+  own: List<Receiver> = if own_band is some(band) { [Receiver { name, band }] } else { [] }
+  Site {
+    transmitters: site.transmitters + [Transmitter { name, hertz }],
+    receivers: site.receivers + own,
+  }
+}
+
+// `rows` has each receiver that gets a hit, and `listed` has each hit's product and receiver.
+pub data NewHits { by_order: [Int; 7], rows: List<(Int, [Int; 7])>, listed: List<(Vector, Int)> }
+
+pub fn new_hits(site: Site, candidate: Candidate, list_limit: Size) -> NewHits {
+  after = built(site, candidate)
+  var hits = List<(Vector, Int)>(), rows = List<(Int, [Int; 7])>()
+  for index, receiver in after.receivers {
+    is_own = index == site.receivers.size
+    landed = products_in(receiver.band, after).filter(vector => is_own or vector.last() != 0)
+    if landed.size > 0 { rows.push((index, count_by_order(landed))) }
+    for vector in landed { hits.push((vector, index)) }
+  }
+
+  hits.sort_by(((vector, index)) => (rank(vector, after), index))
+  NewHits {
+    by_order: count_by_order(hits.map(((vector, _)) => vector)),
+    rows,
+    listed: hits.first_items(list_limit),
   }
 }

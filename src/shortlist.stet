@@ -25,7 +25,7 @@ fn ranks_before(steps: [Step], sum: Int, other: Listed) -> Bool {
   (steps.size, sum.abs(), steps) < (other.steps.size, other.sum.abs(), other.steps[..])
 }
 
-fn ranks_after(a: Listed, b: Listed) -> Bool { ranks_before(b.steps, b.sum, a) }
+pub fn ranks_after(a: Listed, b: Listed) -> Bool { ranks_before(b.steps, b.sum, a) }
 
 pub fn Shortlist.offer(edit self, steps: [Step], sum: Int) {
   claim every listed in @items() {

@@ -20,6 +20,14 @@ pub data Site {
   candidates: List<Candidate> = [],
 }
 
+// Returns the site as it would be if that candidate were built, and no other.
+pub fn Site.with_candidate(self, candidate: Candidate) -> Site {
+  var site = Site { transmitters: @transmitters, receivers: @receivers }
+  site.transmitters.push(Transmitter { name: candidate.name, hertz: candidate.hertz })
+  if candidate.band is some(band) { site.receivers.push(Receiver { name: candidate.name, band }) }
+  site
+}
+
 pub table Problem  | message: Str {
   not_utf8         | "the line isn't UTF-8"
   stray_break      | "lines must end with LF or CR LF, and no other kind of line break"

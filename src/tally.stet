@@ -65,7 +65,7 @@ pub fn Landings.record(edit self, product: [Step], sum: Int) {
   }
 }
 
-fn add_counts(edit total: ByOrder, more: ByOrder) {
+pub fn add_counts(edit total: ByOrder, more: ByOrder) {
   claim every index in 0..max_order { total[index] == (old total)[index] + more[index] }
 
   for index in 0..max_order { total[index] += more[index] }
