@@ -107,3 +107,20 @@ pub fn new_hits(site: Site, candidate: Candidate, list_limit: Size) -> NewHits {
     listed: hits.first_items(list_limit),
   }
 }
+
+fn is_better(a: [Int; 7], b: [Int; 7]) -> Bool {
+  for index in 0..7 {
+    if a[index] != b[index] { return a[index] < b[index] }
+  }
+
+  false
+}
+
+// Returns each candidate's rank and position in the file, best first.
+pub fn ranks(counts: [[Int; 7]]) -> List<(Int, Int)> {
+  List
+    .filled_by(counts.size, at => {
+      (1 + counts.count(other => is_better(other, counts[at])), Int(at))
+    })
+    .sorted()
+}
