@@ -1,20 +1,25 @@
-// census [--list N] [--tasks N] [FILE]
+// census [--rank] [--list N] [--tasks N] [FILE]
 //
-// Reads a radio site, and reports the intermodulation products that land in each receiver.
+// Reads a radio site, and reports the intermodulation products that land in each receiver, or
+// ranks the candidates for a new transmitter by those that they'd add.
 import cli
 import cores
 import io
 import system
 import ./census { Plan, TaskCount, take_census }
-import ./report { report }
+import ./ranking { rank }
+import ./report { ranking_report, report }
 import ./site { Site, parse_site }
+import ./trial { try_candidates }
 
 // Counts the intermodulation products, up to seventh order, that land in each receiver.
 // FILE, or else standard input, has lines of `tx NAME HERTZ` and `rx NAME LOW HIGH`.
+// A candidate for --rank is `try NAME HERTZ`, or `try NAME HERTZ LOW HIGH` if it has a receiver.
 data Options {
   file: cli.File?,
-  list: ListLimit = 10,  // how many of each receiver's lowest-order products to spell out
-  tasks: TaskCount?,     // how many tasks share the work (default: one for each core)
+  rank: Bool,  // rank the candidates by the hits that each would add, in place of the census
+  list: ListLimit = 10,  // how many of each receiver's or candidate's lowest products to spell out
+  tasks: TaskCount?,  // how many tasks share the work (default: one for each core)
 }
 
 Options is cli.Cli {
@@ -56,8 +61,18 @@ fn run(options: Options) {
 
   site = read_site(options.file)
   plan = Plan { task_count: options.tasks else cores.count() }
-  tally = take_census(site, options.list, plan) catch _ { fail Failure.interrupted }
-  output = report(site, tally)
+  output = if options.rank {
+    if site.candidates.is_empty() {
+      fail Failure.invalid_site("there's no candidate to rank, since the site has no `try` line")
+    }
+
+    harms = try_candidates(site, options.list, plan) catch _ { fail Failure.interrupted }
+    ranking_report(site, rank(harms))
+  } else {
+    tally = take_census(site, options.list, plan) catch _ { fail Failure.interrupted }
+    report(site, tally)
+  }
+
   io.with_stdout(add => add(output)) catch e {
     fail Failure.write_failed("the output is incomplete: {e.text()}")
   }

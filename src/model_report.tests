@@ -1,7 +1,7 @@
 // The report that README.md describes, made from the slow model. It calls none of the program, and
 // has one space between words, since other tests check how the columns line up.
-import ./model { Findings, Vector, order_of }
-import ./site { Site }
+import ./model { Findings, NewHits, Vector, order_of }
+import ./site { Candidate, Site }
 
 pub fn single_spaced(text: Str) -> List<Text> {
   text.lines().map(line => line.words().list().join(" "))
@@ -50,6 +50,45 @@ fn list_lines(findings: Findings, site: Site) -> List<Text> {
   }
 
   unlisted = findings.by_order.sum() - findings.listed.size
+  if unlisted != 0 { lines.push("and {unlisted.with_commas()} more") }
+  lines
+}
+
+pub fn expected_ranking_lines(site: Site, list_limit: Size) -> List<Text> {
+  all_hits = site.candidates.map(candidate => model.new_hits(site, candidate, list_limit))
+  candidates = counted(site.candidates.size, "candidate")
+  transmitters = counted(site.transmitters.size, "transmitter")
+  var lines = List<Text>(), sections = List<Text>()
+  lines.push("Ranked {candidates} for a site of {transmitters}, up to order 7.")
+  lines += ["", "rank candidate 1 2 3 4 5 6 7 total"]
+  for (rank, at) in model.ranks(all_hits.map(hits => hits.by_order)) {
+    lines.push(row("{rank.with_commas()} {site.candidates[at].name}", all_hits[at].by_order))
+    sections += candidate_lines(site, site.candidates[at], all_hits[at])
+  }
+
+  lines + sections
+}
+
+fn candidate_lines(site: Site, candidate: Candidate, hits: NewHits) -> List<Text> {
+  after = model.built(site, candidate)
+  total = hits.by_order.sum()
+  var title = "Candidate {candidate.name}, {candidate.hertz.with_commas()} Hz"
+  if candidate.band is some(band) {
+    title.add(", receiving {band.low.with_commas()} to {band.high.with_commas()} Hz")
+  }
+
+  var lines: List<Text> = ["", "{title}: {counted(total, "new hit")}"]
+  if total > 0 { lines.push("order 1 2 3 4 5 6 7 total") }
+  for (at, counts) in hits.rows { lines.push(row("in {after.receivers[at].name}", counts)) }
+  if hits.listed.is_empty() { return lines }
+
+  lines.push("")
+  for (vector, at) in hits.listed {
+    place = "{Int(model.hertz_of(vector, after)).with_commas()} Hz in {after.receivers[at].name}"
+    lines.push("order {order_of(vector)} {place} {formula(vector, after)}")
+  }
+
+  unlisted = total - hits.listed.size
   if unlisted != 0 { lines.push("and {unlisted.with_commas()} more") }
   lines
 }

@@ -1,9 +1,11 @@
-// Words a finished census for its reader.
+// Words a finished census or ranking for its reader.
 import unicode
 import ./exact { is_exact }
+import ./harm { Harm }
 import ./product { max_order, terms }
+import ./ranking { Ranked }
 import ./shortlist { Listed }
-import ./site { Receiver, Site }
+import ./site { Passband, Receiver, Site }
 import ./tally { ByOrder, Landings, Tally }
 
 pub fn report(site: Site, tally: Tally) -> Text {
@@ -22,25 +24,75 @@ fn products(count: Int) -> Text { count.with_noun("product", "products") }
 
 fn receiver_section(site: Site, receiver: Receiver, landings: Landings) -> Text {
   total = landings.by_order.sum()
-  band = "{receiver.band.low.with_commas()} to {receiver.band.high.with_commas()} Hz"
-  heading = "Receiver {receiver.name}, {band}: {products(total)}\n"
+  heading = "Receiver {receiver.name}, {band_text(receiver.band)}: {products(total)}\n"
   if total == 0 { return heading }
-  heading + counts_table(site, landings) + product_list(site, landings.lowest.ranked(), total)
+  listed =
+    landings.lowest.ranked().map(product => product_cells(product) + [formula(site, product)])
+  heading + carrier_table(site, landings) + product_list(listed, total)
 }
 
-fn counts_table(site: Site, landings: Landings) -> Text {
-  var rows: List<List<Text>> = [
-    ["order"] + List.filled_by(max_order, index => "{index + 1}") + ["total"],
-    counts_row("products", landings.by_order),
-  ]
-
+fn carrier_table(site: Site, landings: Landings) -> Text {
+  var rows: List<List<Text>> = [counts_row("products", landings.by_order)]
   for carrier, counts in landings.by_carrier {
     if counts.sum() > 0 {
       rows.push(counts_row("with {site.transmitters[carrier].name}", counts))
     }
   }
 
-  indent(unicode.format_table(rows, [unicode.Align.left] + List.filled(max_order + 1, :right)))
+  counts_table(rows)
+}
+
+pub fn ranking_report(site: Site, ranking: [Ranked]) -> Text {
+  candidates = ranking.size.with_noun("candidate", "candidates")
+  transmitters = site.transmitters.size.with_noun("transmitter", "transmitters")
+  var text = "Ranked {candidates} for a site of {transmitters}, up to order {max_order}.\n"
+  text.add("\n{ranking_table(ranking)}")
+  for ranked in ranking { text.add("\n{candidate_section(site, ranked.harm)}") }
+  text
+}
+
+fn ranking_table(ranking: [Ranked]) -> Text {
+  var rows: List<List<Text>> = [["rank"] + header_row("candidate")]
+  for ranked in ranking {
+    counts = counts_row(ranked.harm.candidate.name, ranked.harm.by_order)
+    rows.push([ranked.rank.with_commas()] + counts)
+  }
+
+  indent(unicode.format_table(rows, [unicode.Align.right] + counts_alignments))
+}
+
+fn candidate_section(site: Site, harm: Harm) -> Text {
+  candidate = harm.candidate
+  total = harm.by_order.sum()
+  var heading = "Candidate {candidate.name}, {candidate.hertz.with_commas()} Hz"
+  if candidate.band is some(band) { heading.add(", receiving {band_text(band)}") }
+  heading.add(": {total.with_noun("new hit", "new hits")}\n")
+  if total == 0 { return heading }
+
+  built = site.with_candidate(candidate)
+  rows = harm.by_receiver.map((receiver, counts) => {
+    counts_row("in {built.receivers[receiver].name}", counts)
+  })
+
+  listed = harm.lowest.map(hit => {
+    product_cells(hit.product)
+      + ["in {built.receivers[hit.receiver].name}", formula(built, hit.product)]
+  })
+
+  heading + counts_table(rows) + product_list(listed, total)
+}
+
+fn band_text(band: Passband) -> Text { "{band.low.with_commas()} to {band.high.with_commas()} Hz" }
+
+const counts_alignments: List<unicode.Align> =
+  [unicode.Align.left] + List.filled(max_order + 1, :right)
+
+fn counts_table(rows: List<List<Text>>) -> Text {
+  indent(unicode.format_table([header_row("order")] + rows, counts_alignments))
+}
+
+fn header_row(label: Text) -> List<Text> {
+  [label] + List.filled_by(max_order, index => "{index + 1}") + ["total"]
 }
 
 fn counts_row(label: Str, counts: ByOrder) -> List<Text> {
@@ -49,16 +101,15 @@ fn counts_row(label: Str, counts: ByOrder) -> List<Text> {
   row + [counts.sum().with_commas()]
 }
 
-fn product_list(site: Site, ranked: [Listed], total: Int) -> Text {
-  if ranked.is_empty() { return "" }
-  rows: List<List<Text>> = ranked.map(listed => [
-    "order {listed.steps.size}",
-    "{listed.sum.abs().with_commas()} Hz",
-    formula(site, listed),
-  ])
+fn product_cells(product: Listed) -> List<Text> {
+  ["order {product.steps.size}", "{product.sum.abs().with_commas()} Hz"]
+}
 
+// Each row starts with its product's cells.
+fn product_list(rows: [List<Text>], total: Int) -> Text {
+  if rows.is_empty() { return "" }
   var text = unicode.format_table(rows, [:left, :right])
-  if total > ranked.size { text.add("and {(total - ranked.size).with_commas()} more\n") }
+  if total > rows.size { text.add("and {(total - rows.size).with_commas()} more\n") }
   "\n" + indent(text)
 }
 
