@@ -88,29 +88,57 @@ pub fn Survey.count_share(self, share: Share) -> Tally {
   tally
 }
 
-// Counts `product`, whose steps add up to `sum`, and its descendants up to `top_order`.
-fn Survey.walk(self, edit product: List<Step>, sum: Int, top_order: Order, edit tally: Tally) {
+// Counts `product`, whose steps add up to `sum`, and its descendants up to `top_order`. This
+// and walk_leaves are inline, since a call can cost more than the few leaves that have a new
+// carrier.
+inline fn Survey.walk(
+  self,
+  edit product: List<Step>,
+  sum: Int,
+  top_order: Order,
+  edit tally: Tally,
+) {
   proved require is_product(product, @carriers.size), product.size <= top_order
   proved require sum == sum_of(product, @carriers), fits(@site, tally)
   claim product == old product
   claim @has_counted(old tally, tally, steps => descends(steps, product, top_order, @carriers.size))
 
-  last = product[product.size - 1]
-  if carrier_of(last) >= @first_new {
+  if carrier_of(product[product.size - 1]) >= @first_new {
     tally.examined += 1
     @record(product, sum, edit tally)
   }
 
   if product.size == top_order { return }
   if product.size + 1 == top_order { return @walk_leaves(edit product, sum, edit tally) }
+  @walk_branches(edit product, sum, top_order, edit tally)
+}
 
+// Counts the descendants of `product`, and not the product itself.
+fn Survey.walk_branches(
+  self,
+  edit product: List<Step>,
+  sum: Int,
+  top_order: Order,
+  edit tally: Tally,
+) {
+  proved require is_product(product, @carriers.size), product.size < top_order
+  proved require sum == sum_of(product, @carriers), fits(@site, tally)
+  claim product == old product
+  claim @has_counted(
+    old tally,
+    tally,
+    steps => descends(steps, product, top_order, @carriers.size) and steps != product,
+  )
+
+  last = product[product.size - 1]
   for step in last..@step_hertz.size {
     invariant product == old product
     invariant @has_counted(
       old tally,
       tally,
       steps => descends(steps, product, top_order, @carriers.size)
-        and (steps == product or steps[product.size] < step),
+        and steps != product
+        and steps[product.size] < step,
     )
 
     if not may_follow(last, step) { continue }
@@ -122,7 +150,7 @@ fn Survey.walk(self, edit product: List<Step>, sum: Int, top_order: Order, edit 
 
 // Counts the children of `product`. Most products are counted here, and few of them are near any
 // band, so only those few are spelled out.
-fn Survey.walk_leaves(self, edit product: List<Step>, sum: Int, edit tally: Tally) {
+inline fn Survey.walk_leaves(self, edit product: List<Step>, sum: Int, edit tally: Tally) {
   proved require is_product(product, @carriers.size), product.size < 7
   proved require sum == sum_of(product, @carriers), fits(@site, tally)
   claim product == old product
