@@ -43,3 +43,12 @@ assert f" Hz  2*{name}\n" in census("a long name", [f"tx {name} 1  # {name}", "r
 # These eleven carriers make nearly 400,000 products, whose frequencies often tie.
 crowd = [f"tx T{index} {1000 + index}" for index in range(11)] + ["rx R 1 10000"]
 assert census("a long list", crowd, "--list", str(SIZE)).count(" Hz  ") == SIZE
+
+# The last line is wrong here too.
+repeaters = [f"try C{index:06} {index + 1} {index} {index}" for index in range(SIZE)]
+assert f"line {SIZE + 1}:" in census("many candidates", repeaters + ["try"], exit_code=1)
+
+# Each repeater hears only its own carrier, so all but the last share a rank.
+repeaters = [f"try C{hertz} {hertz} {hertz} {hertz}" for hertz in range(1, SIZE // 10)]
+ranking = census("many ranked", repeaters + ["try Last 1 1 2"], "--rank")
+assert ranking.count(": 1 new hit\n") == len(repeaters) and "\n  30,000  Last " in ranking
