@@ -1,16 +1,20 @@
 // Says what a site's tally has to hold, for other modules' claims. None of this is built.
 import ./product { Step, has_new_carrier, is_product, sum_of }
-import ./site { Site }
+import ./site { Passband, Site }
 import ./tally { Tally }
 
 pub spec fn carriers_of(site: Site) -> [Int] {
   site.transmitters.map(transmitter => transmitter.hertz)
 }
 
-// Says whether that sum's frequency is in the receiver's passband, and isn't zero.
-pub spec fn hears(site: Site, receiver: Int, sum: Int) -> Bool {
+// Says whether that sum's frequency is in the passband, and isn't zero.
+pub spec fn is_in_band(band: Passband, sum: Int) -> Bool {
   hertz = max(sum, -sum)
-  site.receivers.get(receiver) is some(rx) and rx.band.low <= hertz <= rx.band.high and hertz != 0
+  band.low <= hertz <= band.high and hertz != 0
+}
+
+pub spec fn hears(site: Site, receiver: Int, sum: Int) -> Bool {
+  site.receivers.get(receiver) is some(rx) and is_in_band(rx.band, sum)
 }
 
 pub spec fn lands(site: Site, steps: [Step], receiver: Int) -> Bool {

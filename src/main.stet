@@ -51,12 +51,23 @@ fn run(options: Options) {
     any parse_site(_) returned parsed { parsed == reported }
   }
 
-  claim if succeeds {
+  claim before ranking_report(reported, _) {
+    reported.candidates.size > 0 and any parse_site(_) returned parsed { parsed == reported }
+  }
+
+  claim if succeeds and not options.rank {
     any report(_, _) returned text { io.printed() == text }
   }
 
-  // Nothing is printed unless the census finished.
-  claim before io.with_stdout(_) { take_census returned _ }
+  claim if succeeds and options.rank {
+    any ranking_report(_, _) returned text { io.printed() == text }
+  }
+
+  // Nothing is printed unless the census, or the trial of every candidate, finished.
+  claim before io.with_stdout(_) {
+    if options.rank { try_candidates returned _ } else { take_census returned _ }
+  }
+
   claim never uses Stdout except [io.with_stdout]
 
   site = read_site(options.file)
@@ -86,7 +97,7 @@ fn report_error(exit_code: u8, message: Str) -> u8 {
 fn main() -> u8 {
   // With --help, reading the options ends the program, so that isn't a result.
   claim (result == 0) == (run returned _)
-  claim if take_census failed _ { result == 4 }
+  claim if take_census failed _ or try_candidates failed _ { result == 4 }
 
   // Apart from the help, one run's report is all that's printed.
   claim run.calls.size <= 1

@@ -1,9 +1,10 @@
 // Words a finished census or ranking for its reader.
 import unicode
 import ./exact { is_exact }
+import ./gain { is_exact_harm }
 import ./harm { Harm }
 import ./product { max_order, terms }
-import ./ranking { Ranked }
+import ./ranking { Ranked, is_in_order }
 import ./shortlist { Listed }
 import ./site { Passband, Receiver, Site }
 import ./tally { ByOrder, Landings, Tally }
@@ -43,6 +44,10 @@ fn carrier_table(site: Site, landings: Landings) -> Text {
 }
 
 pub fn ranking_report(site: Site, ranking: [Ranked]) -> Text {
+  proved require is_permutation(ranking.map(ranked => ranked.harm.candidate), site.candidates)
+  proved require every ranked in ranking { is_exact_harm(site, ranked.harm) }
+  proved require is_in_order(ranking)
+
   candidates = ranking.size.with_noun("candidate", "candidates")
   transmitters = site.transmitters.size.with_noun("transmitter", "transmitters")
   var text = "Ranked {candidates} for a site of {transmitters}, up to order {max_order}.\n"

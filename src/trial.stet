@@ -4,15 +4,35 @@
 // So each candidate's census has only the products that it takes part in. The others are new hits
 // only in a repeater's receiver, and one more census finds those for all of the repeaters.
 import ./census { Plan, take_census, take_census_from }
+import ./exact { carriers_of, is_in_band }
+import ./gain { a_product_is_new_or_old, is_built, is_exact_harm, is_new_hit }
 import ./harm { Harm }
+import ./product { Step, is_product, sum_of }
 import ./site { Candidate, Passband, Receiver, Site }
 import ./tally { Landings }
 
 // What the site's own transmitters put in each repeater's band.
 type Background = Map<Passband, Landings>
 
+spec fn is_exact_background(site: Site, background: Background) -> Bool {
+  every band, landings in background {
+    every steps: List<Step> {
+      landings.recorded.count_of(steps) == Int(
+        is_product(steps, site.transmitters.size)
+          and is_in_band(band, sum_of(steps, carriers_of(site)))
+      )
+    }
+  }
+}
+
 // Returns each candidate's harm, in the file's order, with up to `list_limit` of its lowest hits.
 pub fn try_candidates(site: Site, list_limit: Int, plan: Plan) -> List<Harm> {
+  // Whatever the plan and the other candidates are, and in whatever order the tasks run.
+  claim if succeeds { result.map(harm => harm.candidate) == site.candidates }
+  claim if succeeds {
+    every harm in result { is_exact_harm(site, harm) }
+  }
+
   background = find_background(site, list_limit, plan)
   var harms = List<Harm>()
   for candidate in site.candidates {
@@ -23,6 +43,8 @@ pub fn try_candidates(site: Site, list_limit: Int, plan: Plan) -> List<Harm> {
 }
 
 fn find_background(site: Site, list_limit: Int, plan: Plan) -> Background {
+  claim if succeeds { is_exact_background(site, result) }
+
   var background = Background()
   bands = Set.of(site.candidates.filter_map(candidate => candidate.band)).keys()
   if bands.is_empty() { return background }
@@ -40,10 +62,33 @@ fn try_candidate(
   list_limit: Int,
   plan: Plan,
 ) -> Harm {
-  tally = take_census_from(site.with_candidate(candidate), site.transmitters.size, list_limit, plan)
+  proved require is_exact_background(site, background)
+  claim if succeeds {
+    result.candidate == candidate and is_exact_harm(site, result)
+  }
+
+  built = site.with_candidate(candidate)
+  prove is_built(site, candidate, built)
+  prove carriers_of(built) == carriers_of(site) + [candidate.hertz]
+  tally = take_census_from(built, site.transmitters.size, list_limit, plan)
   var harm = Harm.new(candidate)
-  for receiver, landings in tally.receivers { harm.add(receiver, landings) }
+  for receiver, landings in tally.receivers {
+    invariant harm.candidate == candidate
+    invariant every other: Size, steps: List<Step> {
+      harm.times_counted(other, steps)
+        == if other < receiver { tally.times_counted(other, steps) } else { 0 }
+    }
+
+    harm.add(receiver, landings)
+  }
+
   if candidate.band is some(band) { harm.add(site.receivers.size, background[band]) }
   harm.keep_lowest(list_limit)
+  prove every receiver: Size, steps: List<Step> {
+    harm.times_counted(receiver, steps) == Int(is_new_hit(site, candidate, receiver, steps))
+  } by {
+    a_product_is_new_or_old(steps, carriers_of(site), candidate.hertz)
+  }
+
   harm
 }
