@@ -79,11 +79,4 @@ pub proof fn a_candidate_always_has_the_same_counts(
   require is_exact_harm(site, a), is_exact_harm(other_site, b), a.candidate == b.candidate
   claim is_permutation(a.recorded, b.recorded)
   claim a.by_order == b.by_order
-
-  prove carriers_of(site) == carriers_of(other_site)
-  prove every hit in a.recorded + b.recorded {
-    a.recorded.count_of(hit) == b.recorded.count_of(hit)
-  } by {
-    prove a.times_counted(hit.receiver, hit.steps) == b.times_counted(hit.receiver, hit.steps)
-  }
 }

@@ -49,6 +49,9 @@ pub fn rank(take harms: List<Harm>) -> List<Ranked> {
   }
 
   harms.sort_with((a, b) => is_better(a.by_order, b.by_order))
+
+  // Without this, the proof that no candidate is lost takes a long search.
+  proof permutation_map(harms, old harms, harm => harm.candidate)
   prove every j in 0..harms.size {
     every i in 0..j { not is_better(harms[j].by_order, harms[i].by_order) }
   }

@@ -68,12 +68,11 @@ fn try_candidate(
   }
 
   built = site.with_candidate(candidate)
-  prove is_built(site, candidate, built)
+  prove is_built(site, candidate, built)  // So it's the site whose census gain.stet compares with.
   prove carriers_of(built) == carriers_of(site) + [candidate.hertz]
   tally = take_census_from(built, site.transmitters.size, list_limit, plan)
   var harm = Harm.new(candidate)
   for receiver, landings in tally.receivers {
-    invariant harm.candidate == candidate
     invariant every other: Size, steps: List<Step> {
       harm.times_counted(other, steps)
         == if other < receiver { tally.times_counted(other, steps) } else { 0 }

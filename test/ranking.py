@@ -1,6 +1,6 @@
 #!/usr/bin/env python3
-# Ranks 100 candidates for 24 transmitters and 24 receivers with the built program, $PROGRAM, on real
-# threads. It checks some of them against censuses of the site with each one added, and the time.
+# Ranks 100 candidates for 24 transmitters and 24 receivers with the built program, $PROGRAM, on
+# real threads. It checks the time, and compares some of them with a census that has each added.
 import os, random, re, resource, subprocess
 
 CANDIDATES, CENSUSES = 100, 20
@@ -17,7 +17,7 @@ def band():
 
 
 def run(site, *options):
-    """Returns the report, and the CPU time, which depends less on other work than the clock does."""
+    """Returns the report, and the CPU time, which other work affects less than the clock's."""
     before = sum(resource.getrusage(resource.RUSAGE_CHILDREN)[:2])
     command = [os.environ["PROGRAM"], *options]
     done = subprocess.run(command, input=site, text=True, stdout=subprocess.PIPE, check=True)
