@@ -2,7 +2,8 @@
 
 Finds where intermodulation will land on a radio site. It enumerates every product of the
 transmitters' carriers up to seventh order, on all cores, and reports for each receiver how many
-land in its passband, of what orders and from which carriers.
+land in its passband, of what orders and from which carriers. It can also rank the candidate
+frequencies for a new transmitter.
 
 ## Running it
 Build it with `stet release -o out/census`. Then describe the site in a file, say `hilltop.txt`,
@@ -42,11 +43,16 @@ were switched off. With no file, the site is read from standard input.
 - `--list N` spells out each receiver's N lowest-order products. The default is 10. It doesn't
   change the counts.
 - `--tasks N` sets how many tasks enumerate. The default is one for each core.
+- `--rank` prints a [ranking of the candidates](#ranking-candidates) in place of the census.
+
+The site is whatever was read to the end of the input, even nothing, so a file that was cut short
+can pass for a smaller site. Names are compared byte for byte, so two that only look alike are
+different names.
 
 It exits with 1 for a mistake in the site, 2 for a wrong option or an unreadable file, 3 if the
 report couldn't be written, and 4 if the census was cut short from within. A signal such as Ctrl-C
-ends it in the usual way. So does a closed pipe, as after `| head`, with 141. A census that doesn't
-finish prints no report.
+ends it in the usual way. So does a closed pipe, as after `| head`, with 141. A census or a
+ranking that doesn't finish prints no report.
 
 The work grows with nearly the seventh power of the number of transmitters. These times are for four
 cores, and as many narrow receivers as transmitters. Memory stays under 20 MB, unless the lists are
@@ -58,6 +64,55 @@ long or there are hundreds of receivers.
 | 36 | 1.1 billion | 2 s |
 | 48 | 8.1 billion | 11 s |
 | 60 | 38 billion | 1 min |
+
+## Ranking candidates
+Add a line of `try NAME HERTZ` for each transmitter that you might build. For a repeater, which
+brings its own receiver, write `try NAME HERTZ LOW HIGH`. A candidate can't share its name with
+anything else. Without `--rank`, these lines are only checked.
+
+```text
+try Ch1  153750000
+try Ch2  151115000  151707500 151722500
+try Ch3  158745000  157452500 157467500
+```
+
+```console
+$ out/census --rank --list 2 hilltop.txt
+Ranked 3 candidates for a site of 3 transmitters, up to order 7.
+
+  rank  candidate  1  2  3  4  5  6  7  total
+     1  Ch2        0  0  0  0  0  0  0      0
+     2  Ch1        0  0  1  0  1  0  2      4
+     3  Ch3        0  0  2  0  1  0  1      4
+
+Candidate Ch2, 151,115,000 Hz, receiving 151,707,500 to 151,722,500 Hz: 0 new hits
+
+Candidate Ch1, 153,750,000 Hz: 4 new hits
+  order       1  2  3  4  5  6  7  total
+  in Utility  0  0  1  0  1  0  2      4
+
+  order 3  153,220,000 Hz  in Utility  2*Ch1 - Fire
+  order 5  153,220,000 Hz  in Utility  Sheriff + 2*Ch1 - 2*Medic
+  and 2 more
+
+Candidate Ch3, 158,745,000 Hz, receiving 157,452,500 to 157,467,500 Hz: 4 new hits
+  order   1  2  3  4  5  6  7  total
+  in Ch3  0  0  2  0  1  0  1      4
+
+  order 3  157,460,000 Hz  in Ch3  Medic + Sheriff - Fire
+  order 3  157,460,000 Hz  in Ch3  2*Sheriff - Medic
+  and 2 more
+```
+
+Each candidate is judged alone. A *hit* is one product in one receiver. A candidate's new hits are
+the products that it takes part in, in the existing receivers, and every product in its own. The
+fewest of order 1 is best, then of order 2, and so on, and the total decides nothing. Equals share a
+rank, and stay in the file's order. `--list N` spells out each candidate's N lowest hits, across all
+its receivers. `--rank` with no `try` line exits with 1.
+
+With 24 transmitters and 24 receivers, a candidate takes about 0.6 of a census's time, and any
+repeaters take about one more census between them. Each hit adds to that, so a repeater whose band
+is as wide as 100 MHz can take as long as two or three censuses.
 
 ## How far to trust it
 The work is cut into *shares*. Tasks count the shares, and one tallying task adds up their counts.
@@ -73,31 +128,41 @@ The work is cut into *shares*. Tasks count the shares, and one tallying task add
 - The tally's counts by order and by carrier are those of the products that it has (src/tally.stet).
 - A product that's kept to be spelled out is one of that receiver's, is kept only once, and has its
   true frequency (src/tally.stet, src/exact.stet).
+- A candidate's counts, by order and by receiver, have each of its new hits exactly once, and
+  nothing else (src/trial.stet, src/harm.stet). Those hits are just what the census would gain if it
+  were added, and don't depend on the other candidates (src/gain.stet).
+- A ranking has each candidate once, and its rank is one more than the number that are better. None
+  comes before, or shares a rank with, one that has fewer new hits at the lowest order where they
+  differ (src/ranking.stet).
 - Apart from `--help`, a run that exits with 0 has printed one whole report and nothing else. It's
-  made from such a tally of the site that the parser returned, when given all that was read. Any
-  failure, including a wrong option, has another exit code. A run whose census is cut short prints
-  nothing on standard output, and exits with 4 (src/main.stet).
+  made from such a tally, or such a ranking, of the site that the parser returned, when given all
+  that was read. Any failure, including a wrong option, has another exit code. A run whose census or
+  ranking is cut short prints nothing on standard output, and exits with 4 (src/main.stet).
 
-The proofs start at the parsed site, and stop at the tally that's handed to src/report.stet. They
-don't say that a census finishes.
+The proofs start at the parsed site, and stop at the tally or the ranking that's handed to
+src/report.stet. They don't say that a census or a ranking finishes.
 
 **Checked on every run:** the tallying task takes no share twice, and takes counts only if they're
-for its own site and for the share that it dealt. It would stop the program otherwise. The proofs
+for its own census and for the share that it dealt. It would stop the program otherwise. The proofs
 rely on these checks, since they can't follow a message from one task to another.
 
 **Only tested:**
-- That a census finishes. Simulated runs reorder and cancel the tasks, and check throughout that no
-  vector has been tallied twice.
+- That a census or a ranking finishes. Simulated runs reorder and cancel the tasks, and check
+  throughout a census that no vector has been tallied twice.
 - Reading the site, to its last line and however its lines end.
 - That the products spelled out are the lowest, and as many as were asked for.
-- Turning the tally into text, including the formulas, and the number after "Examined".
+- Which of a candidate's hits are spelled out, the order of its `in` rows, and that equal candidates
+  stay in the file's order.
+- That ranking 100 candidates for 24 transmitters takes less CPU time than 100 censuses.
+- Turning a tally or a ranking into text, including the formulas, and the number after "Examined".
 - That no accepted name makes a formula read as another product's.
 - That the time keeps in step with the site's length, and that a product is only compared with the
   bands that are near it.
 - That nothing overflows, up to the highest frequencies that are accepted. An overflow would stop
   the program, and not give a wrong count.
 
-The tests compare the counts, the lists and every line of the report with a slow model of the spec,
-for sites of up to eight carriers. They read back the formula of every product of seven carriers,
-and work it out. A site of 36 transmitters is compared with counts that come from multiplying
-polynomials, and its printed formulas are worked out too.
+The tests compare the counts, the lists and every line of both reports with a slow model of the
+spec, for sites of up to eight carriers. They read back the formula of every product of seven
+carriers, and work it out. A site of 36 transmitters is compared with counts that come from
+multiplying polynomials, and its printed formulas are worked out too. Five of 100 candidates for a
+site of 24 are compared with a census that has each one added.
