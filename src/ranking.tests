@@ -1,4 +1,3 @@
-import arrays
 import ./model
 import ./site { Candidate }
 import ./tally { Tally }
@@ -29,7 +28,9 @@ type FewHits = List<Order> where it.size <= 3
 
 test "any candidates get the model's ranks" (hit_orders: List<FewHits>) {
   counts = hit_orders.map(orders => {
-    arrays.map([1, 2, 3, 4, 5, 6, 7], order => Int(orders.count(each => each == order)))
+    var by_order = [0; 7]
+    for order in orders { by_order[order - 1] += 1 }
+    by_order
   })
 
   expect ranks_of(hit_orders.map(orders => orders.map(order => Int(order)))) == model.ranks(counts)
