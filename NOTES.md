@@ -1,14 +1,16 @@
 # Notes
 
 ## Open questions about the spec
-None.
+- If two passbands of one receiver overlap, should a product in both count once or twice for it? The
+  ticket doesn't say, and adding up sections by hand would give twice. It counts once, since rule 1
+  outranks that, and the line isn't refused, since passbands may overlap today.
 
 ## Rules that must always hold
 1. Every product of order up to seven is counted exactly once, and nothing else is counted. A vector
    and its negation are one product.
 2. I get the same report whatever the number of tasks, and however the work is split.
-3. A product counts for a receiver exactly when its frequency, in exact integers, is within the
-   passband, both edges included.
+3. A product counts for a receiver exactly when its frequency, in exact integers, is within one of
+   its passbands, both edges included. So one in a gap between them is never reported for it.
 4. A product at zero frequency is never reported, even if a passband starts at 0 Hz.
 5. A product is put down to its own order and its own carriers, and to no others.
 6. I never get a report on part of my site, or on part of the products, that looks like a whole one.
@@ -17,13 +19,19 @@ None.
 8. A candidate's hits never depend on the other candidates, and the ranking is the same whatever the
    number of tasks or the split.
 9. No candidate is ranked above one that has fewer new hits at the lowest order where they differ.
+10. The order in which I write a receiver's passbands changes only its heading.
+11. A site whose receivers have one passband each gets the same census and ranking as it did before
+    a receiver could have more, and no slower.
 
 ## Other rules
 - A lone carrier is a product of order 1, and its harmonics are products too.
 - "From which carriers" is answered by the `with` rows and the limited list.
 - A product's frequency is its sum without the sign. It's printed with the sign that makes the sum
   positive, with the terms that it adds first.
-- Passbands may overlap, and a product then counts in each.
+- Passbands may overlap or repeat. A product counts in each receiver that hears it, and just once
+  there, however many of that receiver's passbands hold it.
+- A receiver's heading has every passband as it was written, even one that overlaps or repeats.
+- An edge without its partner is a mistake in the site.
 - Two transmitters on one frequency are still two carriers.
 - "Examined" counts every product, including those at zero frequency or in no passband.
 - Receivers and carriers are reported in the file's order. A carrier that takes part in none of a
@@ -42,10 +50,10 @@ None.
   splits a line, such as a bare CR or U+2028, is refused, even in a comment.
 - The first wrong line stops the run, and is reported by its number.
 - A site may have no transmitters or no receivers.
-- A candidate's name and frequency follow a transmitter's rules, and its band a receiver's. They're
-  checked without `--rank` too, but change nothing in the census.
+- A candidate's name and frequency follow a transmitter's rules, and its one passband a receiver's.
+  They're checked without `--rank` too, but change nothing in the census.
 - A candidate is judged as the site's last transmitter, and its receiver as the last receiver. A
-  product in two passbands is two hits.
+  product in two receivers is two hits, and one in two passbands of the same receiver is one.
 - Candidates with the same counts at all seven orders share a rank (1, 1, 3), in the file's order.
 - A candidate's `in` rows are in the file's order, with its own receiver last. A receiver with no
   new hits has no row. Its hits are listed as products are, and then by receiver, as the rows are.
