@@ -13,8 +13,12 @@ pub spec fn is_in_band(band: Passband, sum: Int) -> Bool {
   band.low <= hertz <= band.high and hertz != 0
 }
 
+pub spec fn is_in_any_band(bands: [Passband], sum: Int) -> Bool {
+  any band in bands { is_in_band(band, sum) }
+}
+
 pub spec fn hears(site: Site, receiver: Int, sum: Int) -> Bool {
-  site.receivers.get(receiver) is some(rx) and is_in_band(rx.band, sum)
+  site.receivers.get(receiver) is some(rx) and is_in_any_band(rx.bands, sum)
 }
 
 pub spec fn lands(site: Site, steps: [Step], receiver: Int) -> Bool {

@@ -1,6 +1,6 @@
 // Says what a candidate's new hits are, and proves that they're what a census would gain. None of
 // this is built.
-import ./exact { carriers_of, is_exact, is_in_band }
+import ./exact { carriers_of, is_exact, is_in_any_band, is_in_band }
 import ./harm { Harm }
 import ./product { Step, has_new_carrier, involves, is_product, sum_of }
 import ./site { Candidate, Receiver, Site, Transmitter }
@@ -12,7 +12,7 @@ pub spec fn is_new_hit(site: Site, candidate: Candidate, receiver: Int, steps: [
   sum = sum_of(steps, carriers_of(site) + [candidate.hertz])
   is_product(steps, site.transmitters.size + 1)
     and if site.receivers.get(receiver) is some(rx) {
-      involves(steps, site.transmitters.size) and is_in_band(rx.band, sum)
+      involves(steps, site.transmitters.size) and is_in_any_band(rx.bands, sum)
     } else {
       receiver == site.receivers.size and candidate.band is some(band) and is_in_band(band, sum)
     }
@@ -30,7 +30,7 @@ pub spec fn is_built(site: Site, candidate: Candidate, built: Site) -> Bool {
   name = candidate.name
   built.transmitters == site.transmitters + [Transmitter { name, hertz: candidate.hertz }]
     and if candidate.band is some(band) {
-      built.receivers == site.receivers + [Receiver { name, band }]
+      built.receivers == site.receivers + [Receiver { name, bands: [band] }]
     } else {
       built.receivers == site.receivers
     }

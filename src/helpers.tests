@@ -22,14 +22,21 @@ pub fn as_census(tally: Tally) -> Census {
   Census { examined: tally.examined, receivers }
 }
 
+// Each band has a receiver to itself.
 pub fn site_of(carriers: [Int], bands: [(Int, Int)]) -> Site {
+  scanning_site_of(carriers, bands.map(band => List.filled(1, band)))
+}
+
+// Each receiver has a list of bands.
+pub fn scanning_site_of(carriers: [Int], receivers: [List<(Int, Int)>]) -> Site {
   var site = Site {}
   for index, hertz in carriers {
     site.transmitters.push(Transmitter { name: "T{index}", hertz })
   }
 
-  for index, (low, high) in bands {
-    site.receivers.push(Receiver { name: "R{index}", band: Passband { low, high } })
+  for index, edges in receivers {
+    bands = edges.map(((low, high)) => Passband { low, high })
+    site.receivers.push(Receiver { name: "R{index}", bands })
   }
 
   site
@@ -44,10 +51,14 @@ pub fn with_tries(take site: Site, tries: [(Int, (Int, Int)?)]) -> Site {
   site
 }
 
+pub fn edges_text(bands: [Passband]) -> Text {
+  bands.map(band => "{band.low} {band.high}").join(" ")
+}
+
 pub fn file_of(site: Site) -> Text {
   var file = ""
   for tx in site.transmitters { file.add("tx {tx.name} {tx.hertz}\n") }
-  for rx in site.receivers { file.add("rx {rx.name} {rx.band.low} {rx.band.high}\n") }
+  for rx in site.receivers { file.add("rx {rx.name} {edges_text(rx.bands)}\n") }
   for candidate in site.candidates {
     edges = if candidate.band is some(band) { " {band.low} {band.high}" } else { "" }
     file.add("try {candidate.name} {candidate.hertz}{edges}\n")

@@ -37,10 +37,10 @@ pub fn hertz_of(vector: [Int], site: Site) -> i128 {
   sum.abs()
 }
 
-pub fn products_in(band: Passband, site: Site) -> List<Vector> {
+pub fn products_in(bands: [Passband], site: Site) -> List<Vector> {
   all_products(site.transmitters.size).filter(vector => {
     hertz = hertz_of(vector, site)
-    hertz != 0 and band.low <= hertz <= band.high
+    hertz != 0 and bands.any(band => band.low <= hertz <= band.high)
   })
 }
 
@@ -59,8 +59,8 @@ fn rank(vector: Vector, site: Site) -> (Int, i128, List<(Bool, Bool, Int)>) {
 pub data Findings { by_order: [Int; 7], by_carrier: List<[Int; 7]>, listed: List<(Vector, i128)> }
 pub data Census { examined: Int, receivers: List<Findings> }
 
-fn findings_in(band: Passband, site: Site, list_limit: Size) -> Findings {
-  landed = products_in(band, site).sorted_by(vector => rank(vector, site))
+fn findings_in(bands: [Passband], site: Site, list_limit: Size) -> Findings {
+  landed = products_in(bands, site).sorted_by(vector => rank(vector, site))
   Findings {
     by_order: count_by_order(landed),
     by_carrier: List.filled_by(site.transmitters.size, carrier => {
@@ -73,14 +73,14 @@ fn findings_in(band: Passband, site: Site, list_limit: Size) -> Findings {
 pub fn census(site: Site, list_limit: Size) -> Census {
   Census {
     examined: all_products(site.transmitters.size).size,
-    receivers: site.receivers.map(receiver => findings_in(receiver.band, site, list_limit)),
+    receivers: site.receivers.map(receiver => findings_in(receiver.bands, site, list_limit)),
   }
 }
 
 // The site with the candidate as its last transmitter, and its receiver as the last receiver.
 pub fn built(site: Site, candidate: Candidate) -> Site {
   Candidate { name, hertz, band: own_band } = copy candidate
-  own: List<Receiver> = if own_band is some(band) { [Receiver { name, band }] } else { [] }
+  own: List<Receiver> = if own_band is some(band) { [Receiver { name, bands: [band] }] } else { [] }
   Site {
     transmitters: site.transmitters + [Transmitter { name, hertz }],
     receivers: site.receivers + own,
@@ -95,7 +95,7 @@ pub fn new_hits(site: Site, candidate: Candidate, list_limit: Size) -> NewHits {
   var hits = List<(Vector, Int)>(), rows = List<(Int, [Int; 7])>()
   for index, receiver in after.receivers {
     is_own = index == site.receivers.size
-    landed = products_in(receiver.band, after).filter(vector => is_own or vector.last() != 0)
+    landed = products_in(receiver.bands, after).filter(vector => is_own or vector.last() != 0)
     if landed.size > 0 { rows.push((index, count_by_order(landed))) }
     for vector in landed { hits.push((vector, index)) }
   }

@@ -15,8 +15,13 @@ pub fn expected_lines(site: Site, list_limit: Size) -> List<Text> {
   for index, receiver in site.receivers {
     findings = census.receivers[index]
     total = findings.by_order.sum()
-    band = "{receiver.band.low.with_commas()} to {receiver.band.high.with_commas()} Hz"
-    lines += ["", "Receiver {receiver.name}, {band}: {counted(total, "product")}"]
+    var title = "Receiver {receiver.name},"
+    for at, band in receiver.bands {
+      if at > 0 { title.add(" and") }
+      title.add(" {band.low.with_commas()} to {band.high.with_commas()} Hz")
+    }
+
+    lines += ["", "{title}: {counted(total, "product")}"]
     if total > 0 { lines += table_lines(findings, site) }
     if findings.listed.size > 0 { lines += list_lines(findings, site) }
   }

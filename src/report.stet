@@ -25,7 +25,8 @@ fn products(count: Int) -> Text { count.with_noun("product", "products") }
 
 fn receiver_section(site: Site, receiver: Receiver, landings: Landings) -> Text {
   total = landings.by_order.sum()
-  heading = "Receiver {receiver.name}, {band_text(receiver.band)}: {products(total)}\n"
+  bands = receiver.bands.map(band_text).join(" and ")
+  heading = "Receiver {receiver.name}, {bands}: {products(total)}\n"
   if total == 0 { return heading }
   listed =
     landings.lowest.ranked().map(product => product_cells(product) + [formula(site, product)])

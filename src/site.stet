@@ -9,7 +9,9 @@ pub type CarrierHertz = Int where 1 <= it <= max_carrier_hertz
 pub data Passband { low: Int, high: Int } where 0 <= low <= high
 
 pub data Transmitter { name: Text, hertz: CarrierHertz }
-pub data Receiver { name: Text, band: Passband }
+
+// The bands are as they were written, so they may be in any order, and may overlap.
+pub data Receiver { name: Text, bands: List<Passband> }
 
 // A transmitter that might be added. If it has a band it's a repeater, with a receiver of its own.
 pub data Candidate { name: Text, hertz: CarrierHertz, band: Passband? = none }
@@ -24,7 +26,10 @@ pub data Site {
 pub fn Site.with_candidate(self, candidate: Candidate) -> Site {
   var site = Site { transmitters: @transmitters, receivers: @receivers }
   site.transmitters.push(Transmitter { name: candidate.name, hertz: candidate.hertz })
-  if candidate.band is some(band) { site.receivers.push(Receiver { name: candidate.name, band }) }
+  if candidate.band is some(band) {
+    site.receivers.push(Receiver { name: candidate.name, bands: [band] })
+  }
+
   site
 }
 
@@ -79,7 +84,7 @@ fn Site.add_line(edit self, line: [u8], edit names: Names) {
     }
     ["rx", name, low, high] => {
       names.add_receiver(name)
-      @receivers.push(Receiver { name, band: parse_band(low, high) })
+      @receivers.push(Receiver { name, bands: [parse_band(low, high)] })
     }
     ["try", name, hertz] => {
       names.add_candidate(name)

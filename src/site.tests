@@ -3,8 +3,8 @@ test "a site has transmitters, receivers, comments and blank lines" {
   expect parse_site(file) == Site {
     transmitters: [Transmitter { name: "A", hertz: 150 }, Transmitter { name: "B", hertz: 150 }],
     receivers: [
-      Receiver { name: "A", band: Passband { low: 0, high: 20 } },
-      Receiver { name: "Süd", band: Passband { low: 7, high: 7 } },
+      Receiver { name: "A", bands: [Passband { low: 0, high: 20 }] },
+      Receiver { name: "Süd", bands: [Passband { low: 7, high: 7 }] },
     ],
   }
 }
@@ -105,7 +105,7 @@ test "any frequencies read back as they were written" (
   for index, band in bands { file.add("rx R{index} {band.low} {band.high}\n") }
   site = parse_site(file)
   expect site.transmitters.map(transmitter => transmitter.hertz) == carriers
-  expect site.receivers.map(receiver => receiver.band) == bands
+  expect site.receivers.map(receiver => receiver.bands) == bands.map(band => List.filled(1, band))
 }
 
 table Filler    | text: Str {
@@ -130,7 +130,7 @@ fn write_lines(lines: [Line]) -> (Text, Site) {
       }
       :rx(band) => {
         file.add("rx {name} {band.low} {band.high}{ending}")
-        site.receivers.push(Receiver { name, band })
+        site.receivers.push(Receiver { name, bands: [band] })
       }
       :candidate(hertz, band) => {
         edges = if band is some(own) { " {own.low} {own.high}" } else { "" }

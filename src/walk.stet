@@ -1,5 +1,6 @@
 // Enumerates the products in one share, and counts those that land in a receiver.
 import ./band_index { BandIndex }
+import ./coverage { Coverage }
 import ./exact { carriers_of, fits, newly_lands }
 import ./product {
   Order, Step, carrier_of, descends, has_new_carrier, is_product, is_spelling, max_order,
@@ -17,10 +18,10 @@ pub type Survey {
   carriers: List<Int>,
   step_hertz: List<Int>,
   index: BandIndex,
+  owners: List<Size>,  // This has the receiver for each of the index's bands.
   list_limit: Int,
 }
   claim @carriers == carriers_of(@site)
-  claim @index.bands == @site.receivers.map(receiver => receiver.band)
   claim @step_hertz.size == 2 * @carriers.size
   claim every step, hertz in @step_hertz { hertz == signed_hertz(step, @carriers) }
 
@@ -29,13 +30,15 @@ pub fn Survey.new(site: Site, list_limit: Int, first_new: Size = 0) -> Survey {
 
   carriers: List<Int> = site.transmitters.map(transmitter => transmitter.hertz)
   highest_product = max_order * (carriers.max() else 0)
-  index = BandIndex.new(site.receivers.map(receiver => receiver.band), highest_product)
+  Coverage { stretches, owners } = Coverage.of(site.receivers)
+  index = BandIndex.new(stretches, highest_product)
   Survey {
     site: Frozen.of(site),
     first_new,
     step_hertz: step_hertz(carriers),
     carriers,
     index,
+    owners,
     list_limit,
   }
 }
@@ -44,7 +47,7 @@ pub fn Survey.empty_tally(self) -> Tally {
   claim fits(@site, result)
   claim every landings in result.receivers { landings.recorded.size == 0 }
 
-  Tally.new(@carriers.size, @index.bands.size, @list_limit)
+  Tally.new(@carriers.size, @site.receivers.size, @list_limit)
 }
 
 // Says whether `after` differs from `before` by one count of each chosen product that's new, in
@@ -186,7 +189,7 @@ inline fn Survey.record(self, product: [Step], sum: Int, edit tally: Tally) {
   hertz = sum.abs()
   if hertz == 0 { return }
   near = @index.near(hertz)
-  for at, receiver in near {
+  for at, position in near {
     invariant fits(@site, tally)
     invariant every other: Size, steps: List<Step> {
       tally.times_counted(other, steps)
@@ -198,7 +201,7 @@ inline fn Survey.record(self, product: [Step], sum: Int, edit tally: Tally) {
           }
     }
 
-    band = @index.bands[receiver]
-    if band.low <= hertz <= band.high { tally.receivers[receiver].record(product, sum) }
+    band = @index.bands[position]
+    if band.low <= hertz <= band.high { tally.receivers[@owners[position]].record(product, sum) }
   }
 }

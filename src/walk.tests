@@ -1,4 +1,4 @@
-import ./helpers { CrowdedSite, as_census, site_of }
+import ./helpers { CrowdedSite, as_census, scanning_site_of, site_of }
 import ./model { Census }
 import ./site { CarrierHertz, Passband, max_carrier_hertz }
 import ./split { split }
@@ -52,6 +52,35 @@ test "the highest frequencies are exact" {
   top = max_carrier_hertz
   expect by_order([top, top - 1], 7 * top, 7 * top) == [0, 0, 0, 0, 0, 0, 1]
   expect by_order([top, top - 1], 1, 2) == [0, 1, 0, 1, 0, 0, 0]
+}
+
+// The same, for one receiver with all of those bands.
+fn by_order_in_all(carriers: [Int], bands: List<(Int, Int)>) -> [Int; 7] {
+  count_in_turn(scanning_site_of(carriers, [bands])).receivers[0].by_order
+}
+
+test "a receiver hears each of its passbands, and not the gaps between them" {
+  expect by_order_in_all([100], [(600, 700), (100, 199), (201, 300)]) == [1, 0, 1, 0, 0, 1, 1]
+}
+
+test "a product in several passbands of one receiver counts once" {
+  bands: List<(Int, Int)> = [(200, 300), (300, 400), (200, 300), (250, 350)]
+  expect by_order_in_all([100], bands) == [0, 1, 1, 1, 0, 0, 0]
+}
+
+test "receivers with several passbands get the model's counts at any frequencies" (
+  carriers: FewCarriers,
+  first: FewBands,
+  second: FewBands,
+) {
+  receivers = [first, second].map(bands => bands.map(band => (band.low, band.high)))
+  site = scanning_site_of(carriers, receivers)
+  expect count_in_turn(site, list_limit: 9) == model.census(site, 9)
+}
+
+test "the gap between a receiver's passbands isn't compared with either" {
+  site = scanning_site_of([151_000_000], [[(150_000_000, 150_012_500), (450_000_000, 450_025_000)]])
+  expect Survey.new(site, 0).index.near(each(151_000_000, 302_000_000)).is_empty()
 }
 
 test "a band with no upper limit doesn't have each product compared with every channel" {
