@@ -71,11 +71,14 @@ pub fn file_of(site: Site) -> Text {
 pub type Low = Int where 1 <= it <= 12
 pub type Edge = Int where 0 <= it <= 40
 
-pub data CrowdedSite { carriers: List<Low>, edges: List<(Edge, Edge)> }
-  where carriers.size <= 4, edges.size <= 3
+pub type FewPairs = List<(Edge, Edge)> where 1 <= it.size <= 3
+
+pub data CrowdedSite { carriers: List<Low>, receivers: List<FewPairs> }
+  where carriers.size <= 4, receivers.size <= 3
 
 pub fn CrowdedSite.site(self) -> Site {
-  site_of(@carriers, @edges.map(((a, b)) => (min(a, b), max(a, b))))
+  receivers = @receivers.map(pairs => pairs.map(((a, b)) => (Int(min(a, b)), Int(max(a, b)))))
+  scanning_site_of(@carriers, receivers)
 }
 
 pub data CrowdedTrial { crowded: CrowdedSite, tries: List<(Low, (Edge, Edge)?)> }

@@ -14,6 +14,7 @@ import ./trial { try_candidates }
 
 // Counts the intermodulation products, up to seventh order, that land in each receiver.
 // FILE, or else standard input, has lines of `tx NAME HERTZ` and `rx NAME LOW HIGH`.
+// A receiver may have any number of passbands, as in `rx NAME LOW HIGH LOW HIGH`.
 // A candidate for --rank is `try NAME HERTZ`, or `try NAME HERTZ LOW HIGH` if it has a receiver.
 data Options {
   file: cli.File?,

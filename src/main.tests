@@ -295,7 +295,7 @@ test "a ranking goes by the lowest order, and equals share a rank" with scenario
   })
 }
 
-test "a product in two passbands is two hits" with scenarios {
+test "a product in two receivers is two hits" with scenarios {
   site = "try Twin 10 # same as A\nrx Low 0 10\ntx A 10\nrx Ten 10 10\n"
   expected = """
     Ranked 1 candidate for a site of 1 transmitter, up to order 7.
@@ -384,10 +384,177 @@ test "a ranking that's cut short exits with 4, and prints nothing" with scenario
   })
 }
 
+test "a receiver has one section for all of its passbands" with scenarios {
+  site = """
+    tx Fire 154280000
+    tx Medic 155340000
+    tx Sheriff 156400000
+    rx Scan 153212500 153227500 157452500 157467500
+    rx Watch 156787500 156812500 157087500 157112500
+
+    """
+  expected = """
+    Examined 287 products of 3 transmitters, up to order 7.
+
+    Receiver Scan, 153,212,500 to 153,227,500 Hz and 157,452,500 to 157,467,500 Hz: 8 products
+      order         1  2  3  4  5  6  7  total
+      products      0  0  4  0  2  0  2      8
+      with Fire     0  0  3  0  1  0  2      6
+      with Medic    0  0  4  0  2  0  2      8
+      with Sheriff  0  0  3  0  1  0  2      6
+
+      order 3  153,220,000 Hz  2*Fire - Medic
+      order 3  153,220,000 Hz  Fire + Medic - Sheriff
+      order 3  157,460,000 Hz  Medic + Sheriff - Fire
+      order 3  157,460,000 Hz  2*Sheriff - Medic
+      order 5  153,220,000 Hz  3*Medic - 2*Sheriff
+      order 5  157,460,000 Hz  3*Medic - 2*Fire
+      order 7  153,220,000 Hz  3*Fire + Sheriff - 3*Medic
+      order 7  157,460,000 Hz  Fire + 3*Sheriff - 3*Medic
+
+    Receiver Watch, 156,787,500 to 156,812,500 Hz and 157,087,500 to 157,112,500 Hz: 0 products
+
+    """
+  scenarios.run(main, autostart: false, files: [("hilltop.txt", site)], () => {
+    expect run_command("hilltop.txt") == CommandResult { stdout: expected }
+  })
+}
+
+test "a heading has the passbands as written, and --list limits the whole receiver" with scenarios {
+  site = """
+    tx Fire 154280000
+    tx Medic 155340000
+    tx Sheriff 156400000
+    rx Scan 158512500 158527500 153212500 153227500 157452500 157467500
+    rx Utility 152152500 152167500
+
+    """
+  expected = """
+    Examined 287 products of 3 transmitters, up to order 7.
+
+    Receiver Scan, 158,512,500 to 158,527,500 Hz and 153,212,500 to 153,227,500 Hz and 157,452,500 to 157,467,500 Hz: 12 products
+      order         1  2  3  4  5  6  7  total
+      products      0  0  5  0  4  0  3     12
+      with Fire     0  0  4  0  2  0  3      9
+      with Medic    0  0  4  0  4  0  3     11
+      with Sheriff  0  0  4  0  3  0  2      9
+
+      order 3  153,220,000 Hz  2*Fire - Medic
+      order 3  153,220,000 Hz  Fire + Medic - Sheriff
+      order 3  157,460,000 Hz  Medic + Sheriff - Fire
+      and 9 more
+
+    Receiver Utility, 152,152,500 to 152,167,500 Hz: 4 products
+      order         1  2  3  4  5  6  7  total
+      products      0  0  1  0  2  0  1      4
+      with Fire     0  0  1  0  2  0  0      3
+      with Medic    0  0  0  0  2  0  1      3
+      with Sheriff  0  0  1  0  1  0  1      3
+
+      order 3  152,160,000 Hz  2*Fire - Sheriff
+      order 5  152,160,000 Hz  3*Fire - 2*Medic
+      order 5  152,160,000 Hz  Fire + 2*Medic - 2*Sheriff
+      and 1 more
+
+    """
+  with_tool(() => {
+    expect run_command("--list 3 --tasks 7", input: site) == CommandResult { stdout: expected }
+  })
+}
+
+test "every passband includes its edges, and a gap has no products" with scenarios {
+  site = """
+    tx A 100
+    rx Edges 200 200 301 399 500 600
+    rx Gap 101 199 201 299
+
+    """
+  expected = """
+    Examined 7 products of 1 transmitter, up to order 7.
+
+    Receiver Edges, 200 to 200 Hz and 301 to 399 Hz and 500 to 600 Hz: 3 products
+      order     1  2  3  4  5  6  7  total
+      products  0  1  0  0  1  1  0      3
+      with A    0  1  0  0  1  1  0      3
+
+      order 2  200 Hz  2*A
+      order 5  500 Hz  5*A
+      order 6  600 Hz  6*A
+
+    Receiver Gap, 101 to 199 Hz and 201 to 299 Hz: 0 products
+
+    """
+  with_tool(() => {
+    expect run_command("", input: site) == CommandResult { stdout: expected }
+  })
+}
+
+test "a receiver has one row for a candidate's hits in all of its passbands" with scenarios {
+  site = """
+    tx Fire 154280000
+    tx Medic 155340000
+    tx Sheriff 156400000
+    rx Scan 153212500 153227500 159042500 159057500
+    try Ch1 153750000
+    try Ch2 151115000 151707500 151722500
+    try Ch3 157725000
+
+    """
+  expected = """
+    Ranked 3 candidates for a site of 3 transmitters, up to order 7.
+
+      rank  candidate  1  2  3  4  5  6  7  total
+         1  Ch2        0  0  0  0  0  0  0      0
+         2  Ch3        0  0  1  0  1  0  1      3
+         3  Ch1        0  0  2  0  2  0  8     12
+
+    Candidate Ch2, 151,115,000 Hz, receiving 151,707,500 to 151,722,500 Hz: 0 new hits
+
+    Candidate Ch3, 157,725,000 Hz: 3 new hits
+      order    1  2  3  4  5  6  7  total
+      in Scan  0  0  1  0  1  0  1      3
+
+      order 3  159,050,000 Hz  in Scan  2*Ch3 - Sheriff
+      order 5  159,050,000 Hz  in Scan  Fire + 2*Ch3 - 2*Medic
+      order 7  159,050,000 Hz  in Scan  2*Medic + 2*Ch3 - Fire - 2*Sheriff
+
+    Candidate Ch1, 153,750,000 Hz: 12 new hits
+      order    1  2  3  4  5  6  7  total
+      in Scan  0  0  2  0  2  0  8     12
+
+      order 3  153,220,000 Hz  in Scan  2*Ch1 - Fire
+      order 3  159,050,000 Hz  in Scan  2*Sheriff - Ch1
+      order 5  153,220,000 Hz  in Scan  Sheriff + 2*Ch1 - 2*Medic
+      order 5  159,050,000 Hz  in Scan  2*Medic + Sheriff - Fire - Ch1
+      and 8 more
+
+    """
+  with_tool(() => {
+    expect run_command("--rank --list 4", input: site) == CommandResult { stdout: expected }
+  })
+}
+
+test "a wrong or unpaired edge, a second rx line or a second band to try is refused"
+    with scenarios {
+  cases: List<(Text, Text, Text)> = [
+    ("", "tx A 100\nrx R 200 210 300\n", "line 2:"),
+    ("", "tx A 100\n# The second pair is the wrong way round.\nrx R 200 210 410 400\n", "line 3:"),
+    ("", "tx A 100\nrx R 200 210\nrx R 300 310\n", "line 3:"),
+    ("--rank", "tx A 100\ntry C 130 200 210 300 310\n", "line 2:"),
+  ]
+
+  with_tool(() => {
+    for (arguments, site, line) in cases {
+      refused = run_command(arguments, input: site)
+      expect refused.exit_code == 1 and refused.stdout == "" and refused.stderr.contains(line)
+    }
+  })
+}
+
 test "the help gives the file's format" with scenarios {
   with_tool(() => {
     help = run_command("--help").stdout
-    expect help.contains("rx NAME LOW HIGH")
+    expect help.contains("`rx NAME LOW HIGH`") and help.contains("`rx NAME LOW HIGH LOW HIGH`")
     expect help.contains("`try NAME HERTZ`") and help.contains("`try NAME HERTZ LOW HIGH`")
     expect help.contains("--rank")
   })

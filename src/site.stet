@@ -38,6 +38,7 @@ pub table Problem  | message: Str {
   stray_break      | "lines must end with LF or CR LF, and no other kind of line break"
   unknown_line     | "expected `tx NAME HERTZ` or `rx NAME LOW HIGH`"
   malformed_try    | "expected `try NAME HERTZ` or `try NAME HERTZ LOW HIGH`"
+  unpaired_edge    | "the last edge has no partner, and each passband needs `LOW HIGH`"
   unprintable_name | "the name has a control character"
   formula_name     | "a transmitter's name can't have a space, or start like `+A`, `-A` or `2*A`"
   repeated_name    | "the name is already in use"
@@ -76,15 +77,16 @@ fn Site.add_line(edit self, line: [u8], edit names: Names) {
 
   (content, _) = line.cut('#')
   text = content.utf8() else fail Problem.not_utf8
-  match text.words().list() {
+  words = text.words().list()
+  match words {
     [] => {}
     ["tx", name, hertz] => {
       names.add_transmitter(name)
       @transmitters.push(Transmitter { name, hertz: parse_carrier(hertz) })
     }
-    ["rx", name, low, high] => {
+    ["rx", name, _, _, ..] => {
       names.add_receiver(name)
-      @receivers.push(Receiver { name, bands: [parse_band(low, high)] })
+      @receivers.push(Receiver { name, bands: parse_bands(words[2..]) })
     }
     ["try", name, hertz] => {
       names.add_candidate(name)
@@ -133,6 +135,11 @@ fn parse_band(low_digits: Str, high_digits: Str) -> Passband {
   high = parse_hertz(high_digits)
   if low > high { fail Problem.reversed_band }
   Passband { low, high }
+}
+
+fn parse_bands(edges: [Str]) -> List<Passband> {
+  if edges.size % 2 != 0 { fail Problem.unpaired_edge }
+  edges.chunks(2).map(pair => parse_band(pair[0], pair[1]))
 }
 
 // Fails at the first line that's wrong, since a census of part of a site would mislead.

@@ -1,3 +1,5 @@
+import ./helpers { edges_text }
+
 test "a site has transmitters, receivers, comments and blank lines" {
   file = "\u{feff}# Hilltop\r\ntx A 150\r\n\r\n rx A\t0 20  # shares a name\ntx B 150\nrx Süd 7 7"
   expect parse_site(file) == Site {
@@ -51,6 +53,25 @@ test problem_with {
   "tx B 1317624576693539402"   => :too_high
   "rx S 0 9223372036854775807" => none
   "rx S 0 9223372036854775808" => :too_high
+}
+
+test "each of a receiver's passbands follows the rules for one" {
+  cases: List<(Text, Problem?)> = [
+    ("rx S 5 6 0 9223372036854775807 5 6 3 3", none),
+    ("rx S 1 2 # 3", none),
+    ("rx S 1 2 3", :unpaired_edge),
+    ("rx S 1 2 3 # 4", :unpaired_edge),
+    ("rx S 1 2 3 4 5", :unpaired_edge),
+    ("rx S 1 2 4 3", :reversed_band),
+    ("rx S 1 2 4 3 5 6", :reversed_band),
+    ("rx S 1 2 3 4k", :not_hertz),
+    ("rx S 1 2 -3 4", :not_hertz),
+    ("rx S 1 2 3 9223372036854775808", :too_high),
+    ("rx R 3 4 5 6", :repeated_name),
+    ("try C 1 2 3 4 5", :malformed_try),
+  ]
+
+  for (line, problem) in cases { expect problem_with(line) == problem }
 }
 
 test "a candidate follows a transmitter's rules, and its band a receiver's" {
@@ -115,7 +136,8 @@ table Filler    | text: Str {
   empty_comment | "#\r\n"
 }
 
-type Line = tx(CarrierHertz) | rx(Passband) | candidate(CarrierHertz, Passband?) | filler(Filler)
+type Passbands = List<Passband> where it.size >= 1
+type Line = tx(CarrierHertz) | rx(Passbands) | candidate(CarrierHertz, Passband?) | filler(Filler)
 
 // Returns a file with these lines, and the site that it describes.
 fn write_lines(lines: [Line]) -> (Text, Site) {
@@ -128,9 +150,9 @@ fn write_lines(lines: [Line]) -> (Text, Site) {
         file.add("tx {name} {hertz}{ending}")
         site.transmitters.push(Transmitter { name, hertz })
       }
-      :rx(band) => {
-        file.add("rx {name} {band.low} {band.high}{ending}")
-        site.receivers.push(Receiver { name, bands: [band] })
+      :rx(bands) => {
+        file.add("rx {name} {edges_text(bands)}{ending}")
+        site.receivers.push(Receiver { name, bands })
       }
       :candidate(hertz, band) => {
         edges = if band is some(own) { " {own.low} {own.high}" } else { "" }
