@@ -1,4 +1,5 @@
 // These tests run the real main on a simulated machine.
+import random
 import sim
 import tasks
 import server/scenarios { CommandResult, run_command, start_command }
@@ -531,6 +532,59 @@ test "a receiver has one row for a candidate's hits in all of its passbands" wit
     """
   with_tool(() => {
     expect run_command("--rank --list 4", input: site) == CommandResult { stdout: expected }
+  })
+}
+
+test "a product in two passbands of one receiver is one product, and one hit" with scenarios {
+  site = "rx R 150 250 200 200 150 250\n"
+  census = """
+    Examined 7 products of 1 transmitter, up to order 7.
+
+    Receiver R, 150 to 250 Hz and 200 to 200 Hz and 150 to 250 Hz: 1 product
+      order     1  2  3  4  5  6  7  total
+      products  0  1  0  0  0  0  0      1
+      with A    0  1  0  0  0  0  0      1
+
+      order 2  200 Hz  2*A
+
+    """
+  ranking = """
+    Ranked 1 candidate for a site of 0 transmitters, up to order 7.
+
+      rank  candidate  1  2  3  4  5  6  7  total
+         1  A          0  1  0  0  0  0  0      1
+
+    Candidate A, 100 Hz: 1 new hit
+      order  1  2  3  4  5  6  7  total
+      in R   0  1  0  0  0  0  0      1
+
+      order 2  200 Hz  in R  2*A
+
+    """
+  with_tool(() => {
+    expect run_command("", input: "{site}tx A 100") == CommandResult { stdout: census }
+    expect run_command("--rank", input: "{site}try A 100") == CommandResult { stdout: ranking }
+  })
+}
+
+// Returns the lines that a run prints, without the passbands in the receivers' headings.
+fn output_without_bands(arguments: Str, site: Site) -> List<Text> {
+  result = run_command(arguments, input: file_of(site))
+  expect result.exit_code == 0
+  result.stdout.lines().map(line => {
+    if line.starts_with("Receiver ") { "{line.cut(',').0}:{line.cut(':').1 else ""}" } else { line }
+  })
+}
+
+test "the order of a receiver's passbands changes only its heading" (trial: CrowdedTrial, seed: u64)
+    with scenarios {
+  var shuffled = trial.site(), rng = random.new(seed)
+  for edit receiver in shuffled.receivers { rng.shuffle(edit receiver.bands) }
+  with_tool(() => {
+    for arguments in ["--list 5", "--rank --list 5"] {
+      expect output_without_bands(arguments, shuffled)
+        == output_without_bands(arguments, trial.site())
+    }
   })
 }
 

@@ -35,6 +35,10 @@ alike = [f"rx R{index:06} 0 1000000000" for index in range(SIZE)]
 report = census("many receivers of one band", ["tx A 1000000000"] + alike)
 assert report.count(" Hz  A\n") == SIZE
 
+channels = " ".join(f"{12_500 * index} {12_500 * index + 6_000}" for index in reversed(range(SIZE)))
+report = census("many passbands", ["tx A 150000000", f"rx R {channels}"])
+assert report.count(" Hz and ") == SIZE - 1 and " Hz: 7 products\n" in report
+
 assert " of 1 transmitter," in census("many comments", ["# Unused", ""] * SIZE + ["tx A 1"])
 
 name = "A" * 10 * SIZE
@@ -43,6 +47,11 @@ assert f" Hz  2*{name}\n" in census("a long name", [f"tx {name} 1  # {name}", "r
 # These eleven carriers make nearly 400,000 products, whose frequencies often tie.
 crowd = [f"tx T{index} {1000 + index}" for index in range(11)] + ["rx R 1 10000"]
 assert census("a long list", crowd, "--list", str(SIZE)).count(" Hz  ") == SIZE
+
+# Each of those products is in every one of these passbands, and counts once.
+nested = " ".join(f"0 {10_000 + index}" for index in range(SIZE))
+overlapping = census("many overlapping passbands", crowd[:-1] + [f"rx R {nested}"])
+assert overlapping.split(" Hz: ")[1] == census("one passband", crowd).split(" Hz: ")[1]
 
 # The last line is wrong here too.
 repeaters = [f"try C{index:06} {index + 1} {index} {index}" for index in range(SIZE)]

@@ -21,18 +21,22 @@ def vectors_by_order(carriers):
     return counts
 
 
-def landings(counts, low, high):
+def is_heard(total, bands):
     # Of a vector and its negation, just one has a positive frequency.
+    return total > 0 and any(low <= total <= high for low, high in bands)
+
+
+def landings(counts, bands):
     return [
-        sum(count for total, count in by_total.items() if total > 0 and low <= total <= high)
+        sum(count for total, count in by_total.items() if is_heard(total, bands))
         for by_total in counts[1:]
     ]
 
 
-def ranking(counts, low, high):
+def ranking(counts, bands):
     """Yields the order and the frequency of each product that lands, lowest first."""
     for order, by_total in enumerate(counts):
-        for total in sorted(total for total in by_total if total > 0 and low <= total <= high):
+        for total in sorted(total for total in by_total if is_heard(total, bands)):
             yield from itertools.repeat((order, total), by_total[total])
 
 
@@ -62,9 +66,13 @@ def census(site, tasks):
 
 
 carriers = [BASE + RASTER * channel for channel in random.Random(1).sample(range(CHANNELS), 36)]
-bands = [(0, RASTER), (BASE, BASE), (BASE, BASE + 2 * RASTER), (3 * BASE, 3 * BASE + 9 * RASTER)]
+channels = [(0, RASTER), (BASE, BASE), (BASE, BASE + 2 * RASTER), (3 * BASE, 3 * BASE + 9 * RASTER)]
+
+# The last receiver scans all of the others' channels, two of which overlap.
+receivers = [[channel] for channel in channels] + [channels[::-1]]
 site = "".join(f"tx T{index} {hertz}\n" for index, hertz in enumerate(carriers))
-site += "".join(f"rx R{index} {low} {high}\n" for index, (low, high) in enumerate(bands))
+for index, bands in enumerate(receivers):
+    site += f"rx R{index} " + " ".join(f"{low} {high}" for low, high in bands) + "\n"
 
 report = census(site, 4)
 assert census(site, 500) == report, "500 tasks give another report"
@@ -75,15 +83,15 @@ vectors = sum(
     for size in range(1, MAX_ORDER + 1)
 )
 assert heading.startswith(f"Examined {vectors // 2:,} products"), heading
-assert len(sections) == len(bands)
+assert len(sections) == len(receivers)
 
 with_all = vectors_by_order(carriers)
 without = {off: vectors_by_order(carriers[:off] + carriers[off + 1 :]) for off in (0, 17, 35)}
-for section, band in zip(sections, bands):
-    expected = landings(with_all, *band)
+for section, bands in zip(sections, receivers):
+    expected = landings(with_all, bands)
     assert row(section, "products") == expected + [sum(expected)], (section, expected)
-    assert listed(section, carriers) == list(itertools.islice(ranking(with_all, *band), LISTED))
-    assert f"\n  and {sum(expected) - LISTED:,} more\n" in section, band
+    assert listed(section, carriers) == list(itertools.islice(ranking(with_all, bands), LISTED))
+    assert f"\n  and {sum(expected) - LISTED:,} more\n" in section, bands
     for off, counts in without.items():
-        gone = [a - b for a, b in zip(expected, landings(counts, *band))]
-        assert row(section, f"with T{off}") == gone + [sum(gone)], (band, off, gone)
+        gone = [a - b for a, b in zip(expected, landings(counts, bands))]
+        assert row(section, f"with T{off}") == gone + [sum(gone)], (bands, off, gone)
