@@ -8,10 +8,13 @@ pub data Coverage { stretches: List<Passband> = [], owners: List<Size> = [] }
 pub fn Coverage.of(receivers: [Receiver]) -> Coverage {
   var coverage = Coverage {}
   for owner, receiver in receivers {
-    for stretch in merged(receiver.bands) {
-      coverage.stretches.push(stretch)
-      coverage.owners.push(owner)
+    if receiver.more_bands.is_empty() {
+      coverage.stretches.push(receiver.band)  // This saves allocating a list to merge.
+    } else {
+      coverage.stretches += merged([receiver.band] + receiver.more_bands)
     }
+
+    coverage.owners.grow_to(coverage.stretches.size, owner)
   }
 
   coverage

@@ -1,6 +1,6 @@
 // Says what a site's tally has to hold, for other modules' claims. None of this is built.
 import ./product { Step, has_new_carrier, is_product, sum_of }
-import ./site { Passband, Site }
+import ./site { Passband, Receiver, Site }
 import ./tally { Tally }
 
 pub spec fn carriers_of(site: Site) -> [Int] {
@@ -13,12 +13,12 @@ pub spec fn is_in_band(band: Passband, sum: Int) -> Bool {
   band.low <= hertz <= band.high and hertz != 0
 }
 
-pub spec fn is_in_any_band(bands: [Passband], sum: Int) -> Bool {
-  any band in bands { is_in_band(band, sum) }
+pub spec fn is_in_any_band(receiver: Receiver, sum: Int) -> Bool {
+  is_in_band(receiver.band, sum) or any band in receiver.more_bands { is_in_band(band, sum) }
 }
 
 pub spec fn hears(site: Site, receiver: Int, sum: Int) -> Bool {
-  site.receivers.get(receiver) is some(rx) and is_in_any_band(rx.bands, sum)
+  site.receivers.get(receiver) is some(rx) and is_in_any_band(rx, sum)
 }
 
 pub spec fn lands(site: Site, steps: [Step], receiver: Int) -> Bool {

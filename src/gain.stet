@@ -12,7 +12,7 @@ pub spec fn is_new_hit(site: Site, candidate: Candidate, receiver: Int, steps: [
   sum = sum_of(steps, carriers_of(site) + [candidate.hertz])
   is_product(steps, site.transmitters.size + 1)
     and if site.receivers.get(receiver) is some(rx) {
-      involves(steps, site.transmitters.size) and is_in_any_band(rx.bands, sum)
+      involves(steps, site.transmitters.size) and is_in_any_band(rx, sum)
     } else {
       receiver == site.receivers.size and candidate.band is some(band) and is_in_band(band, sum)
     }
@@ -30,7 +30,7 @@ pub spec fn is_built(site: Site, candidate: Candidate, built: Site) -> Bool {
   name = candidate.name
   built.transmitters == site.transmitters + [Transmitter { name, hertz: candidate.hertz }]
     and if candidate.band is some(band) {
-      built.receivers == site.receivers + [Receiver { name, bands: [band] }]
+      built.receivers == site.receivers + [Receiver { name, band }]
     } else {
       built.receivers == site.receivers
     }

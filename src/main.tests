@@ -3,7 +3,8 @@ import random
 import sim
 import tasks
 import server/scenarios { CommandResult, run_command, start_command }
-import ./helpers { CrowdedSite, CrowdedTrial, file_of, site_of, with_tries }
+import ./helpers { CrowdedSite, CrowdedTrial, file_of, receiver_of, site_of, with_tries }
+import ./model
 import ./model_report { expected_lines, expected_ranking_lines, single_spaced }
 
 const pair = "tx A 150000000\ntx B 151000000\nrx R 148990000 149010000\n"
@@ -579,7 +580,12 @@ fn output_without_bands(arguments: Str, site: Site) -> List<Text> {
 test "the order of a receiver's passbands changes only its heading" (trial: CrowdedTrial, seed: u64)
     with scenarios {
   var shuffled = trial.site(), rng = random.new(seed)
-  for edit receiver in shuffled.receivers { rng.shuffle(edit receiver.bands) }
+  for edit receiver in shuffled.receivers {
+    var bands = model.passbands(receiver)
+    rng.shuffle(edit bands)
+    receiver = receiver_of(receiver.name, bands)
+  }
+
   with_tool(() => {
     for arguments in ["--list 5", "--rank --list 5"] {
       expect output_without_bands(arguments, shuffled)

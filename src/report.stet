@@ -25,7 +25,8 @@ fn products(count: Int) -> Text { count.with_noun("product", "products") }
 
 fn receiver_section(site: Site, receiver: Receiver, landings: Landings) -> Text {
   total = landings.by_order.sum()
-  bands = receiver.bands.map(band_text).join(" and ")
+  var bands = band_text(receiver.band)
+  for band in receiver.more_bands { bands.add(" and {band_text(band)}") }
   heading = "Receiver {receiver.name}, {bands}: {products(total)}\n"
   if total == 0 { return heading }
   listed =

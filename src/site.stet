@@ -10,8 +10,9 @@ pub data Passband { low: Int, high: Int } where 0 <= low <= high
 
 pub data Transmitter { name: Text, hertz: CarrierHertz }
 
-// The bands are as they were written, so they may be in any order, and may overlap.
-pub data Receiver { name: Text, bands: List<Passband> }
+// The bands are as they were written, so they may be in any order, and may overlap. The first is
+// kept out of the list, since allocating one for every receiver slows down a site that has many.
+pub data Receiver { name: Text, band: Passband, more_bands: List<Passband> = [] }
 
 // A transmitter that might be added. If it has a band it's a repeater, with a receiver of its own.
 pub data Candidate { name: Text, hertz: CarrierHertz, band: Passband? = none }
@@ -26,10 +27,7 @@ pub data Site {
 pub fn Site.with_candidate(self, candidate: Candidate) -> Site {
   var site = Site { transmitters: @transmitters, receivers: @receivers }
   site.transmitters.push(Transmitter { name: candidate.name, hertz: candidate.hertz })
-  if candidate.band is some(band) {
-    site.receivers.push(Receiver { name: candidate.name, bands: [band] })
-  }
-
+  if candidate.band is some(band) { site.receivers.push(Receiver { name: candidate.name, band }) }
   site
 }
 
@@ -84,9 +82,10 @@ fn Site.add_line(edit self, line: [u8], edit names: Names) {
       names.add_transmitter(name)
       @transmitters.push(Transmitter { name, hertz: parse_carrier(hertz) })
     }
-    ["rx", name, _, _, ..] => {
+    ["rx", name, low, high, ..] => {
       names.add_receiver(name)
-      @receivers.push(Receiver { name, bands: parse_bands(words[2..]) })
+      band = parse_band(low, high)
+      @receivers.push(Receiver { name, band, more_bands: parse_bands(words[4..]) })
     }
     ["try", name, hertz] => {
       names.add_candidate(name)

@@ -1,12 +1,12 @@
-import ./helpers { edges_text }
+import ./helpers { edges_text, receiver_of }
 
 test "a site has transmitters, receivers, comments and blank lines" {
   file = "\u{feff}# Hilltop\r\ntx A 150\r\n\r\n rx A\t0 20  # shares a name\ntx B 150\nrx Süd 7 7"
   expect parse_site(file) == Site {
     transmitters: [Transmitter { name: "A", hertz: 150 }, Transmitter { name: "B", hertz: 150 }],
     receivers: [
-      Receiver { name: "A", bands: [Passband { low: 0, high: 20 }] },
-      Receiver { name: "Süd", bands: [Passband { low: 7, high: 7 }] },
+      Receiver { name: "A", band: Passband { low: 0, high: 20 } },
+      Receiver { name: "Süd", band: Passband { low: 7, high: 7 } },
     ],
   }
 }
@@ -126,7 +126,7 @@ test "any frequencies read back as they were written" (
   for index, band in bands { file.add("rx R{index} {band.low} {band.high}\n") }
   site = parse_site(file)
   expect site.transmitters.map(transmitter => transmitter.hertz) == carriers
-  expect site.receivers.map(receiver => receiver.bands) == bands.map(band => List.filled(1, band))
+  expect site.receivers.map(receiver => receiver.band) == bands
 }
 
 table Filler    | text: Str {
@@ -152,7 +152,7 @@ fn write_lines(lines: [Line]) -> (Text, Site) {
       }
       :rx(bands) => {
         file.add("rx {name} {edges_text(bands)}{ending}")
-        site.receivers.push(Receiver { name, bands })
+        site.receivers.push(receiver_of(name, bands))
       }
       :candidate(hertz, band) => {
         edges = if band is some(own) { " {own.low} {own.high}" } else { "" }

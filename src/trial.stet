@@ -49,7 +49,7 @@ fn find_background(site: Site, list_limit: Int, plan: Plan) -> Background {
   bands = Set.of(site.candidates.filter_map(candidate => candidate.band)).keys()
   if bands.is_empty() { return background }
 
-  receivers = bands.map(band => Receiver { name: "", bands: [band] })
+  receivers = bands.map(band => Receiver { name: "", band })
   tally = take_census(Site { transmitters: site.transmitters, receivers }, list_limit, plan)
   for at, band in bands { background[band] = tally.receivers[at] }
   background

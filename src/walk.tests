@@ -68,10 +68,12 @@ test "a product in several passbands of one receiver counts once" {
   expect by_order_in_all([100], bands) == [0, 1, 1, 1, 0, 0, 0]
 }
 
+type SomeBands = List<Passband> where 1 <= it.size <= 4
+
 test "receivers with several passbands get the model's counts at any frequencies" (
   carriers: FewCarriers,
-  first: FewBands,
-  second: FewBands,
+  first: SomeBands,
+  second: SomeBands,
 ) {
   receivers = [first, second].map(bands => bands.map(band => (band.low, band.high)))
   site = scanning_site_of(carriers, receivers)
