@@ -17,6 +17,10 @@ pub fn carrier_of(step: Step) -> Size { step / 2 }
 
 pub fn adds(step: Step) -> Bool { step % 2 == 0 }
 
+pub fn opposite(step: Step) -> Int {
+  if adds(step) { step + 1 } else { step - 1 }
+}
+
 // Says whether `next` may come straight after `last` in a spelling.
 pub fn may_follow(last: Step, next: Step) -> Bool {
   next == last or carrier_of(next) > carrier_of(last)

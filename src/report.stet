@@ -15,7 +15,8 @@ pub fn report(site: Site, tally: Tally) -> Text {
   transmitters = site.transmitters.size.with_noun("transmitter", "transmitters")
   var text = "Examined {products(tally.examined)} of {transmitters}, up to order {max_order}.\n"
   for index, receiver in site.receivers {
-    text.add("\n{receiver_section(site, receiver, tally.receivers[index])}")
+    text.push('\n')
+    text.add(receiver_section(site, receiver, tally.receivers[index]))
   }
 
   text

@@ -86,6 +86,7 @@ fn Landings.absorb(edit self, other: Landings) {
   claim @keeps_true_sums(old self, other)
 
   @recorded = proof_only(@recorded + other.recorded)
+  if other.by_order == [0; max_order] { return }  // Most shares put nothing in most receivers.
   @lowest.absorb(other.lowest)
   add_counts(edit @by_order, other.by_order)
   for carrier, counts in other.by_carrier { add_counts(edit @by_carrier[carrier], counts) }

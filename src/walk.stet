@@ -1,10 +1,10 @@
 // Enumerates the products in one share, and counts those that land in a receiver.
 import ./band_index { BandIndex }
-import ./coverage { Coverage }
+import ./coverage { Stretch, stretches_of }
 import ./exact { carriers_of, fits, newly_lands }
 import ./product {
   Order, Step, carrier_of, descends, has_new_carrier, is_product, is_spelling, max_order,
-  may_follow, signed_hertz, step_hertz, sum_of,
+  may_follow, opposite, signed_hertz, step_hertz, sum_of,
 }
 import ./site { Site }
 import ./split { Share }
@@ -17,8 +17,8 @@ pub type Survey {
   pub readonly first_new: Size,
   carriers: List<Int>,
   step_hertz: List<Int>,
+  stretches: List<Stretch>,
   index: BandIndex,
-  owners: List<Size>,  // This has the receiver for each of the index's bands.
   list_limit: Int,
 }
   claim @carriers == carriers_of(@site)
@@ -30,15 +30,15 @@ pub fn Survey.new(site: Site, list_limit: Int, first_new: Size = 0) -> Survey {
 
   carriers: List<Int> = site.transmitters.map(transmitter => transmitter.hertz)
   highest_product = max_order * (carriers.max() else 0)
-  Coverage { stretches, owners } = Coverage.of(site.receivers)
-  index = BandIndex.new(stretches, highest_product)
+  stretches = stretches_of(site.receivers)
+  index = BandIndex.new(stretches.map(stretch => stretch.band), highest_product)
   Survey {
     site: Frozen.of(site),
     first_new,
     step_hertz: step_hertz(carriers),
     carriers,
+    stretches,
     index,
-    owners,
     list_limit,
   }
 }
@@ -160,6 +160,7 @@ inline fn Survey.walk_leaves(self, edit product: List<Step>, sum: Int, edit tall
   claim @has_counted(old tally, tally, steps => is_child(steps, product, @carriers.size))
 
   last = product[product.size - 1]
+  canceling = opposite(last)  // From `last` on, it's the only step that may not follow.
   var examined = 0
   for step in max(last, 2 * @first_new)..@step_hertz.size {
     invariant product == old product
@@ -169,7 +170,7 @@ inline fn Survey.walk_leaves(self, edit product: List<Step>, sum: Int, edit tall
       steps => is_child(steps, product, @carriers.size) and steps[product.size] < step,
     )
 
-    if not may_follow(last, step) { continue }
+    if step == canceling { continue }
     examined += 1
     leaf_sum = sum + @step_hertz[step]
     if @index.near(leaf_sum.abs()).is_empty() { continue }
@@ -201,7 +202,7 @@ inline fn Survey.record(self, product: [Step], sum: Int, edit tally: Tally) {
           }
     }
 
-    band = @index.bands[position]
-    if band.low <= hertz <= band.high { tally.receivers[@owners[position]].record(product, sum) }
+    Stretch { receiver, band } = @stretches[position]
+    if band.low <= hertz <= band.high { tally.receivers[receiver].record(product, sum) }
   }
 }
