@@ -54,3 +54,58 @@ pub spec fn is_exact_from(site: Site, first_new: Int, tally: Tally) -> Bool {
     )
   }
 }
+
+pub spec fn passbands(receiver: Receiver) -> [Passband] { [receiver.band] + receiver.more_bands }
+
+// Each passband is wholly above the product or wholly below it.
+pub proof fn a_product_in_a_gap_is_never_counted(
+  site: Site,
+  tally: Tally,
+  receiver: Size,
+  steps: List<Step>,
+) {
+  require is_exact(site, tally), receiver < site.receivers.size
+
+  spec sum = sum_of(steps, carriers_of(site))
+
+  require every band in passbands(site.receivers[receiver]) {
+    max(sum, -sum) < band.low or band.high < max(sum, -sum)
+  }
+
+  claim tally.times_counted(receiver, steps) == 0
+}
+
+// Says whether the sites differ only in the order of their receivers' passbands, or in names.
+pub spec fn is_reordered(site: Site, other: Site) -> Bool {
+  carriers_of(site) == carriers_of(other)
+    and site.receivers.size == other.receivers.size
+    and every at, rx in site.receivers {
+      is_permutation(passbands(rx), passbands(other.receivers[at]))
+    }
+}
+
+pub proof fn a_reordered_site_hears_the_same(site: Site, other: Site, receiver: Int, sum: Int) {
+  require is_reordered(site, other)
+  claim hears(site, receiver, sum) == hears(other, receiver, sum)
+
+  if 0 <= receiver < site.receivers.size {
+    prove hears(site, receiver, sum)
+      == passbands(site.receivers[receiver]).any(band => is_in_band(band, sum))
+    prove hears(other, receiver, sum)
+      == passbands(other.receivers[receiver]).any(band => is_in_band(band, sum))
+  }
+}
+
+pub proof fn the_order_of_passbands_changes_no_count(
+  site: Site,
+  other: Site,
+  a: Tally,
+  b: Tally,
+  receiver: Size,
+  steps: List<Step>,
+) {
+  require is_reordered(site, other), is_exact(site, a), is_exact(other, b)
+  claim a.times_counted(receiver, steps) == b.times_counted(receiver, steps)
+
+  a_reordered_site_hears_the_same(site, other, receiver, sum_of(steps, carriers_of(site)))
+}

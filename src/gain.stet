@@ -1,6 +1,8 @@
 // Says what a candidate's new hits are, and proves that they're what a census would gain. None of
 // this is built.
-import ./exact { carriers_of, is_exact, is_in_any_band, is_in_band }
+import ./exact {
+  a_reordered_site_hears_the_same, carriers_of, is_exact, is_in_any_band, is_in_band, is_reordered,
+}
 import ./harm { Harm }
 import ./product { Step, has_new_carrier, involves, is_product, sum_of }
 import ./site { Candidate, Receiver, Site, Transmitter }
@@ -79,4 +81,23 @@ pub proof fn a_candidate_always_has_the_same_counts(
   require is_exact_harm(site, a), is_exact_harm(other_site, b), a.candidate == b.candidate
   claim is_permutation(a.recorded, b.recorded)
   claim a.by_order == b.by_order
+}
+
+pub proof fn the_order_of_passbands_changes_no_hit(
+  site: Site,
+  other: Site,
+  candidate: Candidate,
+  receiver: Size,
+  steps: List<Step>,
+) {
+  require is_reordered(site, other)
+  claim is_new_hit(site, candidate, receiver, steps)
+    == is_new_hit(other, candidate, receiver, steps)
+
+  a_reordered_site_hears_the_same(
+    site,
+    other,
+    receiver,
+    sum_of(steps, carriers_of(site) + [candidate.hertz]),
+  )
 }

@@ -1,7 +1,7 @@
 // Enumerates the products in one share, and counts those that land in a receiver.
 import ./band_index { BandIndex }
-import ./coverage { Stretch, stretches_of }
-import ./exact { carriers_of, fits, newly_lands }
+import ./coverage { Stretch, catch_count, covers, other_positions_catch_nothing, stretches_of }
+import ./exact { carriers_of, fits, hears, newly_lands }
 import ./product {
   Order, Step, carrier_of, descends, has_new_carrier, is_product, is_spelling, max_order,
   may_follow, opposite, signed_hertz, step_hertz, sum_of,
@@ -22,6 +22,8 @@ pub type Survey {
   list_limit: Int,
 }
   claim @carriers == carriers_of(@site)
+  claim covers(@stretches, @site.receivers)
+  claim @index.bands == @stretches.map(stretch => stretch.band)
   claim @step_hertz.size == 2 * @carriers.size
   claim every step, hertz in @step_hertz { hertz == signed_hertz(step, @carriers) }
 
@@ -173,13 +175,30 @@ inline fn Survey.walk_leaves(self, edit product: List<Step>, sum: Int, edit tall
     if step == canceling { continue }
     examined += 1
     leaf_sum = sum + @step_hertz[step]
-    if @index.near(leaf_sum.abs()).is_empty() { continue }
+    if @near(leaf_sum).is_empty() { continue }
     product.push(step)
     @record(product, leaf_sum, edit tally)
     product.pop()
   }
 
   tally.examined += examined
+}
+
+// Returns the positions of the stretches that may hold that sum's frequency.
+inline fn Survey.near(self, sum: Int) -> [Size] {
+  claim every receiver: Size {
+    catch_count(@stretches, result, receiver, sum) == Int(hears(@site, receiver, sum))
+  }
+
+  near = @index.near(sum.abs())
+  prove every receiver: Size {
+    catch_count(@stretches, near, receiver, sum)
+      == @stretches.count(stretch => stretch.catches(receiver, sum))
+  } by {
+    other_positions_catch_nothing(@stretches, near, receiver, sum)
+  }
+
+  near
 }
 
 inline fn Survey.record(self, product: [Step], sum: Int, edit tally: Tally) {
@@ -189,17 +208,13 @@ inline fn Survey.record(self, product: [Step], sum: Int, edit tally: Tally) {
 
   hertz = sum.abs()
   if hertz == 0 { return }
-  near = @index.near(hertz)
+  near = @near(sum)
   for at, position in near {
     invariant fits(@site, tally)
     invariant every other: Size, steps: List<Step> {
       tally.times_counted(other, steps)
         == (old tally).times_counted(other, steps)
-          + if steps == product and newly_lands(@site, @first_new, steps, other) {
-            near[..at].count_of(other)
-          } else {
-            0
-          }
+          + if steps == product { catch_count(@stretches, near[..at], other, sum) } else { 0 }
     }
 
     Stretch { receiver, band } = @stretches[position]
