@@ -86,20 +86,5 @@ pub proof fn other_positions_catch_nothing(
 
   if stretches.size > 0 {
     other_positions_catch_nothing(stretches[..stretches.size - 1], positions, receiver, sum)
-    last_stretch_adds_its_positions(stretches, positions, receiver, sum)
   }
-}
-
-proof fn last_stretch_adds_its_positions(
-  stretches: [Stretch],
-  positions: [Size],
-  receiver: Int,
-  sum: Int,
-) {
-  require stretches.size > 0
-
-  spec last = stretches.size - 1
-  claim catch_count(stretches, positions, receiver, sum)
-    == catch_count(stretches[..last], positions, receiver, sum)
-      + if stretches[last].catches(receiver, sum) { positions.count_of(last) } else { 0 }
 }

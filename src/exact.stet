@@ -87,13 +87,6 @@ pub spec fn is_reordered(site: Site, other: Site) -> Bool {
 pub proof fn a_reordered_site_hears_the_same(site: Site, other: Site, receiver: Int, sum: Int) {
   require is_reordered(site, other)
   claim hears(site, receiver, sum) == hears(other, receiver, sum)
-
-  if 0 <= receiver < site.receivers.size {
-    prove hears(site, receiver, sum)
-      == passbands(site.receivers[receiver]).any(band => is_in_band(band, sum))
-    prove hears(other, receiver, sum)
-      == passbands(other.receivers[receiver]).any(band => is_in_band(band, sum))
-  }
 }
 
 pub proof fn the_order_of_passbands_changes_no_count(
