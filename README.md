@@ -2,7 +2,7 @@
 
 Finds where intermodulation will land on a radio site. It enumerates every product of the
 transmitters' carriers up to seventh order, on all cores, and reports for each receiver how many
-land in its passband, of what orders and from which carriers. It can also rank the candidate
+land in its passbands, of what orders and from which carriers. It can also rank the candidate
 frequencies for a new transmitter.
 
 ## Running it
@@ -65,6 +65,23 @@ long or there are hundreds of receivers.
 | 48 | 8.1 billion | 11 s |
 | 60 | 38 billion | 1 min |
 
+## Receivers with several passbands
+An `rx` line may have any number of pairs of edges, in any order, as in `rx NAME LOW HIGH LOW HIGH`:
+
+```text
+rx Watch  156787500 156812500  157087500 157112500
+```
+
+The receiver has one section, whose heading gives the passbands as they were written:
+
+```text
+Receiver Watch, 156,787,500 to 156,812,500 Hz and 157,087,500 to 157,112,500 Hz: 0 products
+```
+
+The total, the table and the list cover all of its passbands together, and so do `--list N` and its
+`in` row in a ranking. Where its passbands overlap, a product counts once. An edge without a partner
+is a mistake in the site. A `try` line has one passband at most.
+
 ## Ranking candidates
 Add a line of `try NAME HERTZ` for each transmitter that you might build. For a repeater, which
 brings its own receiver, write `try NAME HERTZ LOW HIGH`. A candidate can't share its name with
@@ -119,8 +136,11 @@ The work is cut into *shares*. Tasks count the shares, and one tallying task add
 
 **Proved,** for every site, number of tasks, split and order in which the tasks run:
 - In the tally that's reported, a receiver has each product of order up to seven exactly once if its
-  exact frequency is in the passband, edges included, and has nothing else. It never has one at zero
-  frequency (src/exact.stet states this, and src/census.stet claims it).
+  exact frequency is in any of its passbands, edges included, and has nothing else. It never has one
+  at zero frequency, or in a gap between its passbands (src/exact.stet states this, and
+  src/census.stet claims it).
+- The order of a receiver's passbands doesn't change which products are counted for it, or which are
+  a candidate's new hits (src/exact.stet, src/gain.stet).
 - That holds of the spec's coefficient vectors, with a vector and its negation as one product
   (src/vectors.stet).
 - No product is ever in a receiver's running total twice, and there's no final tally while a share
@@ -151,6 +171,7 @@ rely on these checks, since they can't follow a message from one task to another
   throughout a census that no vector has been tallied twice.
 - Reading the site, to its last line and however its lines end.
 - That the products spelled out are the lowest, and as many as were asked for.
+- That the order of a receiver's passbands changes nothing in either report's text but its heading.
 - Which of a candidate's hits are spelled out, the order of its `in` rows, and that equal candidates
   stay in the file's order.
 - That ranking 100 candidates for 24 transmitters takes less CPU time than 100 censuses.
