@@ -135,32 +135,31 @@ is as wide as 100 MHz can take as long as two or three censuses.
 The work is cut into *shares*. Tasks count the shares, and one tallying task adds up their counts.
 
 **Proved,** for every site, number of tasks, split and order in which the tasks run:
-- In the tally that's reported, a receiver has each product of order up to seven exactly once if its
-  exact frequency is in any of its passbands, edges included, and has nothing else. It never has one
-  at zero frequency, or in a gap between its passbands (src/exact.stet states this, and
-  src/census.stet claims it).
+- A receiver counts each product of order up to seven exactly once if its exact frequency is in any
+  of its passbands, edges included, and counts nothing else. It never counts one at zero frequency,
+  or in a gap between its passbands (src/exact.stet, src/census.stet).
+- A product here is the spec's vector of coefficients, and a vector and its negation are one product
+  (src/vectors.stet).
 - The order of a receiver's passbands doesn't change which products are counted for it, or which are
   a candidate's new hits (src/exact.stet, src/gain.stet).
-- That holds of the spec's coefficient vectors, with a vector and its negation as one product
-  (src/vectors.stet).
-- No product is ever in a receiver's running total twice, and there's no final tally while a share
+- No product is ever in a receiver's running total twice, and there's no final total while a share
   is missing (src/ledger.stet).
-- The tally's counts by order and by carrier are those of the products that it has (src/tally.stet).
-- A product that's kept to be spelled out is one of that receiver's, is kept only once, and has its
-  true frequency (src/tally.stet, src/exact.stet).
+- Each product is counted under its own order and its own carriers, and no others (src/tally.stet).
+- A product that a census lists for a receiver does land there, is listed only once, and has its
+  true frequency (src/tally.stet, src/exact.stet). The lists in a ranking are only tested.
 - A candidate's counts, by order and by receiver, have each of its new hits exactly once, and
   nothing else (src/trial.stet, src/harm.stet). Those hits are just what the census would gain if it
   were added, and don't depend on the other candidates (src/gain.stet).
 - A ranking has each candidate once, and its rank is one more than the number that are better. None
   comes before, or shares a rank with, one that has fewer new hits at the lowest order where they
   differ (src/ranking.stet).
-- Apart from `--help`, a run that exits with 0 has printed one whole report and nothing else. It's
-  made from such a tally, or such a ranking, of the site that the parser returned, when given all
-  that was read. Any failure, including a wrong option, has another exit code. A run whose census or
-  ranking is cut short prints nothing on standard output, and exits with 4 (src/main.stet).
+- Apart from `--help`, a run that exits with 0 has read its input to the end, finished counting, and
+  printed one report and nothing else. Any failure, including a wrong option, has another exit code.
+  If the counting tasks give up early, the run prints no report and exits with 4 (src/main.stet).
 
-The proofs start at the parsed site, and stop at the tally or the ranking that's handed to
-src/report.stet. They don't say that a census or a ranking finishes.
+The proofs cover the counting and the ranking. They don't cover turning your file into a site,
+turning the results into text, or what a signal such as Ctrl-C does. Nor do they say that a run
+finishes.
 
 **Checked on every run:** the tallying task takes no share twice, and takes counts only if they're
 for its own census and for the share that it dealt. It would stop the program otherwise. The proofs
@@ -170,12 +169,14 @@ rely on these checks, since they can't follow a message from one task to another
 - That a census or a ranking finishes. Simulated runs reorder and cancel the tasks, and check
   throughout a census that no vector has been tallied twice.
 - Reading the site, to its last line and however its lines end.
-- That the products spelled out are the lowest, and as many as were asked for.
+- That a run that's stopped by a signal while it counts prints no report.
+- That the products that a census lists are the lowest, and as many as were asked for.
 - That the order of a receiver's passbands changes nothing in either report's text but its heading.
-- Which of a candidate's hits are spelled out, the order of its `in` rows, and that equal candidates
-  stay in the file's order.
+- That the hits listed for a candidate are its lowest new hits, each listed once, with the right
+  frequency and receiver.
+- The order of a candidate's `in` rows, and that equal candidates stay in the file's order.
 - That ranking 100 candidates for 24 transmitters takes less CPU time than 100 censuses.
-- Turning a tally or a ranking into text, including the formulas, and the number after "Examined".
+- Turning the results into text, including the formulas, and the number after "Examined".
 - That no accepted name makes a formula read as another product's.
 - That the time keeps in step with the site's length, and that a product is only compared with the
   bands that are near it.
