@@ -1,9 +1,7 @@
 # Notes
 
 ## Open questions about the spec
-- If two passbands of one receiver overlap, should a product in both count once or twice for it? The
-  ticket doesn't say, and adding up sections by hand would give twice. It counts once, since rule 1
-  outranks that, and the line isn't refused, since passbands may overlap today.
+None.
 
 ## Rules that must always hold
 1. Every product of order up to seven is counted exactly once, and nothing else is counted. A vector
@@ -14,6 +12,7 @@
 4. A product at zero frequency is never reported, even if a passband starts at 0 Hz.
 5. A product is put down to its own order and its own carriers, and to no others.
 6. I never get a report on part of my site, or on part of the products, that looks like a whole one.
+   My site is whatever was read to the end of the input.
 7. A candidate's new hits are exactly those that the census would gain if I added it, each counted
    once.
 8. A candidate's hits never depend on the other candidates, and the ranking is the same whatever the
@@ -21,7 +20,8 @@
 9. No candidate is ranked above one that has fewer new hits at the lowest order where they differ.
 10. The order in which I write a receiver's passbands changes only its heading.
 11. A site whose receivers have one passband each gets the same census and ranking as it did before
-    a receiver could have more, and no slower.
+    a receiver could have more, and no slower. The rules for names and for digits in groups apply to
+    it all the same.
 
 ## Other rules
 - A lone carrier is a product of order 1, and its harmonics are products too.
@@ -58,3 +58,5 @@
 - A candidate's `in` rows are in the file's order, with its own receiver last. A receiver with no
   new hits has no row. Its hits are listed as products are, and then by receiver, as the rows are.
 - `--rank` with no candidate is a mistake in the site. It needs no transmitters or receivers.
+- The ranking's speed target, of 100 candidates for 24 transmitters and 24 receivers in less time
+  than 100 censuses, is for repeaters with bands of up to 1 MHz.
