@@ -94,3 +94,31 @@ pub fn CrowdedTrial.site(self) -> Site {
     @tries.map(((hertz, edges)) => (Int(hertz), edges.map(((a, b)) => (Int(a), Int(b))))),
   )
 }
+
+// Whether a raised band reaches down, and up, to 1 Hz short of a product that it doesn't hold.
+// Otherwise that edge is on a product that it does.
+pub data Slack { below: Bool, above: Bool }
+
+const scale = 2000
+
+fn raised_band(band: Passband, slack: Slack) -> Passband {
+  low = scale * band.low - if slack.below and band.low > 0 { scale - 1 } else { 0 }
+  high = scale * band.high + if slack.above or band.high == 0 { scale - 1 } else { 0 }
+  Passband { low, high }
+}
+
+// Returns a site in which the same products land, and whose passbands are high enough for a file.
+pub fn raised(take site: Site, slack: Slack) -> Site {
+  for edit transmitter in site.transmitters { transmitter.hertz *= scale }
+  for edit receiver in site.receivers {
+    bands = model.passbands(receiver).map(band => raised_band(band, slack))
+    receiver = receiver_of(receiver.name, bands)
+  }
+
+  for edit candidate in site.candidates {
+    candidate.hertz *= scale
+    candidate.band = candidate.band.map(band => raised_band(band, slack))
+  }
+
+  site
+}

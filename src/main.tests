@@ -3,7 +3,9 @@ import random
 import sim
 import tasks
 import server/scenarios { CommandResult, run_command, start_command }
-import ./helpers { CrowdedSite, CrowdedTrial, file_of, receiver_of, site_of, with_tries }
+import ./helpers {
+  CrowdedSite, CrowdedTrial, Slack, file_of, raised, receiver_of, site_of, with_tries,
+}
 import ./model
 import ./model_report { expected_lines, expected_ranking_lines, single_spaced }
 
@@ -101,8 +103,9 @@ fn expect_model_report(arguments: Str, site: Site, list_limit: Size) {
   expect single_spaced(result.stdout) == expected_lines(site, list_limit)
 }
 
-test "every line of the report is the model's" (crowded: CrowdedSite, limit: u8) with scenarios {
-  with_tool(() => expect_model_report("-l {limit} -t 3", crowded.site(), limit))
+test "every line of the report is the model's" (crowded: CrowdedSite, slack: Slack, limit: u8)
+    with scenarios {
+  with_tool(() => expect_model_report("-l {limit} -t 3", raised(crowded.site(), slack), limit))
 }
 
 test "a list may be one short of the products, or have room for them all" with scenarios {
@@ -157,17 +160,17 @@ test "a census checks the candidates' lines, and otherwise ignores them" with sc
   expected = """
     Examined 56 products of 2 transmitters, up to order 7.
 
-    Receiver R, 70 to 70 Hz: 1 product
+    Receiver R, 7,000 to 7,000 Hz: 1 product
       order     1  2  3  4  5  6  7  total
       products  0  0  1  0  0  0  0      1
       with A    0  0  1  0  0  0  0      1
       with B    0  0  1  0  0  0  0      1
 
-      order 3  70 Hz  2*A - B
+      order 3  7,000 Hz  2*A - B
 
     """
   with_tool(() => {
-    expect run_command("", input: "tx A 100\ntx B 130\nrx R 70 70\ntry C 70 30 30\n")
+    expect run_command("", input: "tx A 10000\ntx B 13000\nrx R 7000 7000\ntry C 7000 3000 3000\n")
       == CommandResult { stdout: expected }
 
     expect run_command("", input: "tx A 100\ntry B 130 70\n") == CommandResult {
@@ -325,7 +328,7 @@ test "a product in two receivers is two hits" with scenarios {
 
 test "candidates need no transmitters or receivers, and --list 0 leaves the hits out"
     with scenarios {
-  site = "try Bad 100 200 300\ntry Good 100 201 299\n"
+  site = "try Bad 1000 2000 3000\ntry Good 1000 2001 2999\n"
   expected = """
     Ranked 2 candidates for a site of 0 transmitters, up to order 7.
 
@@ -333,9 +336,9 @@ test "candidates need no transmitters or receivers, and --list 0 leaves the hits
          1  Good       0  0  0  0  0  0  0      0
          2  Bad        0  1  1  0  0  0  0      2
 
-    Candidate Good, 100 Hz, receiving 201 to 299 Hz: 0 new hits
+    Candidate Good, 1,000 Hz, receiving 2,001 to 2,999 Hz: 0 new hits
 
-    Candidate Bad, 100 Hz, receiving 200 to 300 Hz: 2 new hits
+    Candidate Bad, 1,000 Hz, receiving 2,000 to 3,000 Hz: 2 new hits
       order   1  2  3  4  5  6  7  total
       in Bad  0  1  1  0  0  0  0      2
 
@@ -351,8 +354,9 @@ fn expect_model_ranking(arguments: Str, site: Site, list_limit: Size) {
   expect single_spaced(result.stdout) == expected_ranking_lines(site, list_limit)
 }
 
-test "every line of the ranking is the model's" (trial: CrowdedTrial, limit: u8) with scenarios {
-  with_tool(() => expect_model_ranking("-l {limit} -t 3", trial.site(), limit))
+test "every line of the ranking is the model's" (trial: CrowdedTrial, slack: Slack, limit: u8)
+    with scenarios {
+  with_tool(() => expect_model_ranking("-l {limit} -t 3", raised(trial.site(), slack), limit))
 }
 
 test "a ranking has commas in its counts, and lists ten hits by default" with scenarios {
@@ -378,7 +382,8 @@ test "a ranking that's cut short exits with 4, and prints nothing" with scenario
   sim.set_max_delay(0ms)
 
   // The repeater's band takes 30 shares, and then each candidate takes 42.
-  site = file_of(with_tries(site_of([2, 3, 5, 7, 11], [(0, 99)]), [(13, (1, 9)), (17, none)]))
+  built = site_of([2000, 3000, 5000, 7000, 11_000], [(0, 99_000)])
+  site = file_of(with_tries(built, [(13_000, (1000, 9000)), (17_000, none)]))
   turns = each(5, 20, 60, 110)
   scenarios.run(() => main_canceled_after(turns), autostart: false, () => {
     expect run_command("--rank --tasks 1", input: site)
@@ -466,24 +471,24 @@ test "a heading has the passbands as written, and --list limits the whole receiv
 
 test "every passband includes its edges, and a gap has no products" with scenarios {
   site = """
-    tx A 100
-    rx Edges 200 200 301 399 500 600
-    rx Gap 101 199 201 299
+    tx A 1000
+    rx Edges 2000 2000 3001 3999 5000 6000
+    rx Gap 1001 1999 2001 2999
 
     """
   expected = """
     Examined 7 products of 1 transmitter, up to order 7.
 
-    Receiver Edges, 200 to 200 Hz and 301 to 399 Hz and 500 to 600 Hz: 3 products
+    Receiver Edges, 2,000 to 2,000 Hz and 3,001 to 3,999 Hz and 5,000 to 6,000 Hz: 3 products
       order     1  2  3  4  5  6  7  total
       products  0  1  0  0  1  1  0      3
       with A    0  1  0  0  1  1  0      3
 
-      order 2  200 Hz  2*A
-      order 5  500 Hz  5*A
-      order 6  600 Hz  6*A
+      order 2  2,000 Hz  2*A
+      order 5  5,000 Hz  5*A
+      order 6  6,000 Hz  6*A
 
-    Receiver Gap, 101 to 199 Hz and 201 to 299 Hz: 0 products
+    Receiver Gap, 1,001 to 1,999 Hz and 2,001 to 2,999 Hz: 0 products
 
     """
   with_tool(() => {
@@ -537,16 +542,16 @@ test "a receiver has one row for a candidate's hits in all of its passbands" wit
 }
 
 test "a product in two passbands of one receiver is one product, and one hit" with scenarios {
-  site = "rx R 150 250 200 200 150 250\n"
+  site = "rx R 1500 2500 2000 2000 1500 2500\n"
   census = """
     Examined 7 products of 1 transmitter, up to order 7.
 
-    Receiver R, 150 to 250 Hz and 200 to 200 Hz and 150 to 250 Hz: 1 product
+    Receiver R, 1,500 to 2,500 Hz and 2,000 to 2,000 Hz and 1,500 to 2,500 Hz: 1 product
       order     1  2  3  4  5  6  7  total
       products  0  1  0  0  0  0  0      1
       with A    0  1  0  0  0  0  0      1
 
-      order 2  200 Hz  2*A
+      order 2  2,000 Hz  2*A
 
     """
   ranking = """
@@ -555,16 +560,16 @@ test "a product in two passbands of one receiver is one product, and one hit" wi
       rank  candidate  1  2  3  4  5  6  7  total
          1  A          0  1  0  0  0  0  0      1
 
-    Candidate A, 100 Hz: 1 new hit
+    Candidate A, 1,000 Hz: 1 new hit
       order  1  2  3  4  5  6  7  total
       in R   0  1  0  0  0  0  0      1
 
-      order 2  200 Hz  in R  2*A
+      order 2  2,000 Hz  in R  2*A
 
     """
   with_tool(() => {
-    expect run_command("", input: "{site}tx A 100") == CommandResult { stdout: census }
-    expect run_command("--rank", input: "{site}try A 100") == CommandResult { stdout: ranking }
+    expect run_command("", input: "{site}tx A 1000") == CommandResult { stdout: census }
+    expect run_command("--rank", input: "{site}try A 1000") == CommandResult { stdout: ranking }
   })
 }
 
@@ -577,9 +582,13 @@ fn output_without_bands(arguments: Str, site: Site) -> List<Text> {
   })
 }
 
-test "the order of a receiver's passbands changes only its heading" (trial: CrowdedTrial, seed: u64)
-    with scenarios {
-  var shuffled = trial.site(), rng = random.new(seed)
+test "the order of a receiver's passbands changes only its heading" (
+  trial: CrowdedTrial,
+  slack: Slack,
+  seed: u64,
+) with scenarios {
+  site = raised(trial.site(), slack)
+  var shuffled = copy site, rng = random.new(seed)
   for edit receiver in shuffled.receivers {
     var bands = model.passbands(receiver)
     rng.shuffle(edit bands)
@@ -588,8 +597,7 @@ test "the order of a receiver's passbands changes only its heading" (trial: Crow
 
   with_tool(() => {
     for arguments in ["--list 5", "--rank --list 5"] {
-      expect output_without_bands(arguments, shuffled)
-        == output_without_bands(arguments, trial.site())
+      expect output_without_bands(arguments, shuffled) == output_without_bands(arguments, site)
     }
   })
 }

@@ -57,7 +57,7 @@ test problem_with {
 
 test "each of a receiver's passbands follows the rules for one" {
   cases: List<(Text, Problem?)> = [
-    ("rx S 5 6 0 9223372036854775807 5 6 3 3", none),
+    ("rx S 5000 6000 0 9223372036854775807 5000 6000 3000 3000", none),
     ("rx S 1 2 # 3", none),
     ("rx S 1 2 3", :unpaired_edge),
     ("rx S 1 2 3 # 4", :unpaired_edge),
@@ -98,8 +98,8 @@ test "a candidate follows a transmitter's rules, and its band a receiver's" {
 }
 
 test "a candidate shares its name with nothing, and the later line is the wrong one" {
-  candidate = each("try X 1", "try X 1 2 3")
-  other = each("tx X 4", "rx X 5 6", "try X 7", "try X 7 8 9")
+  candidate = each("try X 1", "try X 1 2000 3000")
+  other = each("tx X 4", "rx X 5 6", "try X 7", "try X 7 8000 9000")
   file = each("{candidate}\ntry Y 1\n{other}", "{other}\ntry Y 1\n{candidate}")
   expect parse_site(file) fails InvalidLine { number: 3, problem: :repeated_name }
 }
@@ -136,8 +136,16 @@ table Filler    | text: Str {
   empty_comment | "#\r\n"
 }
 
-type Passbands = List<Passband> where it.size >= 1
-type Line = tx(CarrierHertz) | rx(Passbands) | candidate(CarrierHertz, Passband?) | filler(Filler)
+// Only a receiver's one passband may end below 1,000 Hz.
+type HighBand = Passband where it.high >= 1000
+type HighBands = List<HighBand> where it.size >= 1
+
+type Line =
+  | tx(CarrierHertz)
+  | rx(Passband)
+  | scanner(HighBands)
+  | candidate(CarrierHertz, HighBand?)
+  | filler(Filler)
 
 // Returns a file with these lines, and the site that it describes.
 fn write_lines(lines: [Line]) -> (Text, Site) {
@@ -150,7 +158,11 @@ fn write_lines(lines: [Line]) -> (Text, Site) {
         file.add("tx {name} {hertz}{ending}")
         site.transmitters.push(Transmitter { name, hertz })
       }
-      :rx(bands) => {
+      :rx(band) => {
+        file.add("rx {name} {band.low} {band.high}{ending}")
+        site.receivers.push(Receiver { name, band })
+      }
+      :scanner(bands) => {
         file.add("rx {name} {edges_text(bands)}{ending}")
         site.receivers.push(receiver_of(name, bands))
       }

@@ -54,10 +54,10 @@ overlapping = census("many overlapping passbands", crowd[:-1] + [f"rx R {nested}
 assert overlapping.split(" Hz: ")[1] == census("one passband", crowd).split(" Hz: ")[1]
 
 # The last line is wrong here too.
-repeaters = [f"try C{index:06} {index + 1} {index} {index}" for index in range(SIZE)]
+repeaters = [f"try C{index:06} {index + 1} {index} {index + 1000}" for index in range(SIZE)]
 assert f"line {SIZE + 1}:" in census("many candidates", repeaters + ["try"], exit_code=1)
 
 # Each repeater hears only its own carrier, so all but the last share a rank.
-repeaters = [f"try C{hertz} {hertz} {hertz} {hertz}" for hertz in range(1, SIZE // 10)]
-ranking = census("many ranked", repeaters + ["try Last 1 1 2"], "--rank")
+repeaters = [f"try C{hertz} {hertz} {hertz} {hertz}" for hertz in range(1001, 1000 + SIZE // 10)]
+ranking = census("many ranked", repeaters + ["try Last 1000 1000 2000"], "--rank")
 assert ranking.count(": 1 new hit\n") == len(repeaters) and "\n  30,000  Last " in ranking

@@ -46,7 +46,7 @@ echo 'rx R 1 2' >> huge
 expect_exit 143 timeout --preserve-status 1 "$PROGRAM" --tasks 1 huge
 [ ! -s out ] || { echo "a census that was stopped printed: $(cat out)"; exit 1; }
 
-echo 'try C 150000 1 2' >> huge
+echo 'try C 150000 1000 2000' >> huge
 expect_exit 143 timeout --preserve-status 1 "$PROGRAM" --rank --tasks 1 huge
 [ ! -s out ] || { echo "a ranking that was stopped printed: $(cat out)"; exit 1; }
 
