@@ -619,6 +619,71 @@ test "a wrong or unpaired edge, a second rx line or a second band to try is refu
   })
 }
 
+// Checks that a site is refused at that line, and for that reason, with or without --rank.
+fn expect_refusal(site: Str, line_number: Int, reason: Str) {
+  for arguments in ["", "--rank"] {
+    refused = run_command(arguments, input: site)
+    expect refused.exit_code == 1 and refused.stdout == ""
+    expect refused.stderr.contains("line {line_number}:") and refused.stderr.contains(reason)
+  }
+}
+
+test "digits in groups aren't taken for low passbands" with scenarios {
+  cases: List<(Text, Int)> = [
+    ("tx A 462662500\ntx B 462762500\nrx FRS1 462 556 250 462 568 750\n", 3),
+    ("tx A 451437500\nrx R 451531250 451543750\ntry C 451 487 500\n", 3),
+    ("try Bad 100 200 300\ntry Good 100 201 299\n", 1),
+    ("tx A 100\ntx B 130\nrx R 70 70\ntry C 70 30 30\n", 4),
+    ("tx A 100\nrx Edges 200 200 301 399 500 600\nrx Gap 101 199 201 299\n", 2),
+  ]
+
+  with_tool(() => {
+    for (site, line_number) in cases { expect_refusal(site, line_number, "can't be in groups") }
+  })
+}
+
+test "a low edge may be 0, a high one 1,000 Hz, and a receiver's only one lower" with scenarios {
+  site = """
+    tx A 500
+    rx Low 500 999
+    rx Edges 0 1000 1501 1999 2500 3000
+    rx Gap 501 1000 1001 1499
+    try C 70 0 1000
+
+    """
+  expected = """
+    Examined 7 products of 1 transmitter, up to order 7.
+
+    Receiver Low, 500 to 999 Hz: 1 product
+      order     1  2  3  4  5  6  7  total
+      products  1  0  0  0  0  0  0      1
+      with A    1  0  0  0  0  0  0      1
+
+      order 1  500 Hz  A
+
+    Receiver Edges, 0 to 1,000 Hz and 1,501 to 1,999 Hz and 2,500 to 3,000 Hz: 4 products
+      order     1  2  3  4  5  6  7  total
+      products  1  1  0  0  1  1  0      4
+      with A    1  1  0  0  1  1  0      4
+
+      order 1    500 Hz  A
+      order 2  1,000 Hz  2*A
+      order 5  2,500 Hz  5*A
+      order 6  3,000 Hz  6*A
+
+    Receiver Gap, 501 to 1,000 Hz and 1,001 to 1,499 Hz: 1 product
+      order     1  2  3  4  5  6  7  total
+      products  0  1  0  0  0  0  0      1
+      with A    0  1  0  0  0  0  0      1
+
+      order 2  1,000 Hz  2*A
+
+    """
+  with_tool(() => {
+    expect run_command("", input: site) == CommandResult { stdout: expected }
+  })
+}
+
 test "the help gives the file's format" with scenarios {
   with_tool(() => {
     help = run_command("--help").stdout
