@@ -184,6 +184,45 @@ test "no line is lost, in any mix of lines and with or without a last LF" (lines
   expect parse_site(file.trim_end()) == site
 }
 
+// Each group is from a few values, so that a split line often has its edges in order.
+table Group | value: Int {
+  zero      | 0
+  one       | 1
+  middle    | 462
+  top       | 999
+}
+
+data Frequency { groups: List<Group>, is_split: Bool } where 1 <= groups.size <= 4
+
+fn Frequency.hertz(self) -> Int {
+  var hertz = 0
+  for group in @groups { hertz = 1000 * hertz + group.value }
+  hertz
+}
+
+fn Frequency.pasted(self, separator: Str) -> Text {
+  @hertz().with_commas().replace(",", if @is_split { separator } else { "" })
+}
+
+type FewFrequencies = List<Frequency> where 1 <= it.size <= 6
+
+test "a correct line is refused if any of its frequencies is split into groups" (
+  drawn: FewFrequencies,
+) {
+  frequencies = drawn.sorted_by(frequency => frequency.hertz())
+  for kind in ["tx", "rx", "try"] {
+    for count in 1..=frequencies.size {
+      words = frequencies[..count]
+      whole = "{kind} N {words.map(word => word.pasted("")).join(" ")}"
+      if problem_with(whole) is not none { continue }
+      for separator in [" ", "\t", "\u{a0}", "\u{2009}", "\u{202f}", ",", ".", "'", "_"] {
+        split = "{kind} N {words.map(word => word.pasted(separator)).join(" ")}"
+        expect split == whole or problem_with(split) is not none
+      }
+    }
+  }
+}
+
 // Unicode's line breaking rules have all of these end a line.
 const line_endings: List<Text> = [
   "\n",
