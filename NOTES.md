@@ -22,6 +22,7 @@ None.
 11. A site whose receivers have one passband each gets the same census and ranking as it did before
     a receiver could have more, and no slower. The rules for names and for digits in groups apply to
     it all the same.
+12. A correct line is refused if I split any of its frequencies into groups of three digits.
 
 ## Other rules
 - A lone carrier is a product of order 1, and its harmonics are products too.
@@ -31,7 +32,8 @@ None.
 - Passbands may overlap or repeat. A product counts in each receiver that hears it, and just once
   there, however many of that receiver's passbands hold it.
 - A receiver's heading has every passband as it was written, even one that overlaps or repeats.
-- An edge without its partner is a mistake in the site.
+- An edge without its partner is a mistake in the site. That, or a reversed passband, is reported
+  ahead of a high edge below 1,000 Hz on the same line.
 - Two transmitters on one frequency are still two carriers.
 - "Examined" counts every product, including those at zero frequency or in no passband.
 - Receivers and carriers are reported in the file's order. A carrier that takes part in none of a
@@ -50,8 +52,9 @@ None.
   splits a line, such as a bare CR or U+2028, is refused, even in a comment.
 - The first wrong line stops the run, and is reported by its number.
 - A site may have no transmitters or no receivers.
-- A candidate's name and frequency follow a transmitter's rules, and its one passband a receiver's.
-  They're checked without `--rank` too, but change nothing in the census.
+- A candidate's name and frequency follow a transmitter's rules, and its one passband those of
+  a receiver that has several. They're checked without `--rank` too, but change nothing in the
+  census.
 - A candidate is judged as the site's last transmitter, and its receiver as the last receiver. A
   product in two receivers is two hits, and one in two passbands of the same receiver is one.
 - Candidates with the same counts at all seven orders share a rank (1, 1, 3), in the file's order.

@@ -82,6 +82,10 @@ The total, the table and the list cover all of its passbands together, and so do
 `in` row in a ranking. Where its passbands overlap, a product counts once. An edge without a partner
 is a mistake in the site. A `try` line has one passband at most.
 
+Digits can't be in groups, since `462 556 250` would read as three frequencies. So on an `rx` line
+with several passbands, and on a `try` line, every high edge must be at least 1,000 Hz. A low edge
+may still be 0, and a receiver with just one passband has no such limit.
+
 ## Ranking candidates
 Add a line of `try NAME HERTZ` for each transmitter that you might build. For a repeater, which
 brings its own receiver, write `try NAME HERTZ LOW HIGH`. A candidate can't share its name with
@@ -169,6 +173,7 @@ rely on these checks, since they can't follow a message from one task to another
 - That a census or a ranking finishes. Simulated runs reorder and cancel the tasks, and check
   throughout a census that no vector has been tallied twice.
 - Reading the site, to its last line and however its lines end.
+- That a correct line is refused if any of its frequencies is split into groups of three digits.
 - That a run that's stopped by a signal while it counts prints no report.
 - That the products that a census lists are the lowest, and as many as were asked for.
 - That the order of a receiver's passbands changes nothing in either report's text but its heading.

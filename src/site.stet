@@ -44,6 +44,7 @@ pub table Problem  | message: Str {
   too_high         | "the frequency is too high to work with exactly"
   zero_carrier     | "a transmitter's frequency must be above 0"
   reversed_band    | "the low edge is above the high edge"
+  grouped_digits   | "digits can't be in groups, so a high edge here must be at least 1,000 Hz"
 }
 
 pub data InvalidLine { number: Int, problem: Problem }
@@ -85,7 +86,13 @@ fn Site.add_line(edit self, line: [u8], edit names: Names) {
     ["rx", name, low, high, ..] => {
       names.add_receiver(name)
       band = parse_band(low, high)
-      @receivers.push(Receiver { name, band, more_bands: parse_bands(words[4..]) })
+      more_bands = parse_bands(words[4..])
+      if not more_bands.is_empty() {
+        check_ungrouped(band)
+        for other in more_bands { check_ungrouped(other) }
+      }
+
+      @receivers.push(Receiver { name, band, more_bands })
     }
     ["try", name, hertz] => {
       names.add_candidate(name)
@@ -93,7 +100,10 @@ fn Site.add_line(edit self, line: [u8], edit names: Names) {
     }
     ["try", name, hertz, low, high] => {
       names.add_candidate(name)
-      @candidates.push(Candidate { name, hertz: parse_carrier(hertz), band: parse_band(low, high) })
+      carrier = parse_carrier(hertz)
+      band = parse_band(low, high)
+      check_ungrouped(band)
+      @candidates.push(Candidate { name, hertz: carrier, band })
     }
     ["try", ..] => fail Problem.malformed_try
     else => fail Problem.unknown_line
@@ -139,6 +149,12 @@ fn parse_band(low_digits: Str, high_digits: Str) -> Passband {
 fn parse_bands(edges: [Str]) -> List<Passband> {
   if edges.size % 2 != 0 { fail Problem.unpaired_edge }
   edges.chunks(2).map(pair => parse_band(pair[0], pair[1]))
+}
+
+// A frequency that's split, as in `462 556 250`, leaves words in a row that are below 1,000. If the
+// longer line still reads as passbands, one of those words is a high edge.
+fn check_ungrouped(band: Passband) {
+  if band.high < 1000 { fail Problem.grouped_digits }
 }
 
 // Fails at the first line that's wrong, since a census of part of a site would mislead.

@@ -97,6 +97,21 @@ test "a candidate follows a transmitter's rules, and its band a receiver's" {
   for (line, problem) in cases { expect problem_with(line) == problem }
 }
 
+test "a high edge is at least 1,000 Hz, unless it's a receiver's only one" {
+  cases: List<(Text, Problem?)> = [
+    ("rx S 0 0", none),
+    ("rx S 0 1000 0 1000 0 1000", none),
+    ("rx S 0 999 0 1000 0 1000", :grouped_digits),
+    ("rx S 0 1000 0 999 0 1000", :grouped_digits),
+    ("rx S 0 1000 0 1000 0 999", :grouped_digits),
+    ("rx S 0 1000 0 0999", :grouped_digits),
+    ("try C 1 0 1000", none),
+    ("try C 1000 0 999", :grouped_digits),
+  ]
+
+  for (line, problem) in cases { expect problem_with(line) == problem }
+}
+
 test "a candidate shares its name with nothing, and the later line is the wrong one" {
   candidate = each("try X 1", "try X 1 2000 3000")
   other = each("tx X 4", "rx X 5 6", "try X 7", "try X 7 8000 9000")
