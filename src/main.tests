@@ -684,6 +684,11 @@ test "a low edge may be 0, a high one 1,000 Hz, and a receiver's only one lower"
   })
 }
 
+test "no-break spaces can't hide a passband in a receiver's name" with scenarios {
+  watch = "rx Watch\u{a0}153212500\u{a0}153227500 156787500 156812500"
+  with_tool(() => expect_refusal("tx Fire 154280000\ntx Medic 155340000\n{watch}\n", 3, "space"))
+}
+
 test "the help gives the file's format" with scenarios {
   with_tool(() => {
     help = run_command("--help").stdout
