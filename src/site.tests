@@ -238,6 +238,28 @@ test "a correct line is refused if any of its frequencies is split into groups" 
   }
 }
 
+// These are all of Unicode's White_Space characters.
+const spaces =
+  "\t\n\u{b}\u{c}\r \u{85}\u{a0}\u{1680}\u{2000}\u{2001}\u{2002}\u{2003}\u{2004}\u{2005}\u{2006}"
+    + "\u{2007}\u{2008}\u{2009}\u{200a}\u{2028}\u{2029}\u{202f}\u{205f}\u{3000}"
+
+test "whichever spaces are between a line's words, it's read as it looks or refused" {
+  line = each("tx N 1000", "rx N 1000 2000 3000 4000 5000 6000", "try N 1000 2000 3000")
+  words = line.words().list()
+  for space in spaces.chars {
+    for odd_gaps in 0..1 << (words.size - 1) {
+      var pasted: Text = words[0]
+      for gap, word in words[1..] {
+        pasted.push_char(if (odd_gaps >> gap) % 2 == 1 { space } else { ' ' })
+        pasted.add(word)
+      }
+
+      site = parse_site(pasted) catch _ { continue }
+      expect site == parse_site(line)
+    }
+  }
+}
+
 // Unicode's line breaking rules have all of these end a line.
 const line_endings: List<Text> = [
   "\n",
