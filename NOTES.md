@@ -43,11 +43,11 @@ None.
   subtracting it, a larger multiple before a smaller, and leaving it out comes last.
 - A carrier is from 1 to 1,317,624,576,693,539,401 Hz, so that seven add up within 64 bits. A band's
   edges are from 0 to 2^63 - 1, and may be equal.
-- A name is one word, with no `#` or control character. No two transmitters share one, nor two
-  receivers, but a transmitter and a receiver may. A candidate shares its name with nothing else,
-  and the later line is the wrong one.
+- A name is one word, with no `#`, control character, or no-break or other Unicode space.
+- No two transmitters share a name, nor two receivers, but a transmitter and a receiver may. A
+  candidate shares its name with nothing else, and the later line is the wrong one.
 - A transmitter's name can't read as part of a formula. It can't start with `+`, `-` or a multiple
-  such as `2*`, or have a no-break or other Unicode space. `D*Star` and `2m-Link` are accepted.
+  such as `2*`. `D*Star` and `2m-Link` are accepted.
 - `#` starts a comment anywhere on a line. Lines end with LF or CR LF. Any other line break that
   splits a line, such as a bare CR or U+2028, is refused, even in a comment.
 - The first wrong line stops the run, and is reported by its number.

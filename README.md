@@ -172,7 +172,7 @@ rely on these checks, since they can't follow a message from one task to another
 **Only tested:**
 - That a census or a ranking finishes. Simulated runs reorder and cancel the tasks, and check
   throughout a census that no vector has been tallied twice.
-- Reading the site, to its last line and however its lines end.
+- Reading the site, to its last line, however its lines end and whichever spaces they have.
 - That a correct line is refused if any of its frequencies is split into groups of three digits.
 - That a run that's stopped by a signal while it counts prints no report.
 - That the products that a census lists are the lowest, and as many as were asked for.

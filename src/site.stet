@@ -39,6 +39,7 @@ pub table Problem  | message: Str {
   unpaired_edge    | "the last edge has no partner, and each passband needs `LOW HIGH`"
   unprintable_name | "the name has a control character"
   formula_name     | "a transmitter's name can't have a space, or start like `+A`, `-A` or `2*A`"
+  spaced_name      | "a receiver's name can't have a no-break or other Unicode space"
   repeated_name    | "the name is already in use"
   not_hertz        | "a frequency must be whole hertz, in digits only"
   too_high         | "the frequency is too high to work with exactly"
@@ -61,6 +62,7 @@ fn Names.add_transmitter(edit self, name: Str) {
 
 fn Names.add_receiver(edit self, name: Str) {
   check_name(name)
+  if has_space(name) { fail Problem.spaced_name }
   if not @receivers.add(name) { fail Problem.repeated_name }
 }
 
@@ -120,12 +122,15 @@ fn check_name(name: Str) {
   }
 }
 
+// Only ASCII's spaces end a word, so any other would join what looks like the next word to a name.
+fn has_space(name: Str) -> Bool { name.chars.any(char => char.is_space()) }
+
 // The report writes formulas such as `2*A - B` with the transmitters' names as they are.
 fn reads_as_formula(name: Str) -> Bool {
   (before_star, after_star) = name.cut('*')
   has_multiple = after_star is not none and before_star.to_u64() is not none
   has_sign = name.starts_with("+") or name.starts_with("-")
-  has_multiple or has_sign or name.chars.any(char => char.is_space())
+  has_multiple or has_sign or has_space(name)
 }
 
 fn parse_hertz(digits: Str) -> Int {

@@ -37,6 +37,7 @@ test problem_with {
   "tx -A 1"                    => :formula_name
   "tx + 1"                     => :formula_name
   "tx A\u{a0}-\u{a0}B 1"       => :formula_name
+  "rx S\u{3000} 1 2"           => :spaced_name
   "tx D*Star 1"                => none
   "tx 2m-Link+ 1"              => none
   "tx 154 1"                   => none
