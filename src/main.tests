@@ -689,6 +689,84 @@ test "no-break spaces can't hide a passband in a receiver's name" with scenarios
   with_tool(() => expect_refusal("tx Fire 154280000\ntx Medic 155340000\n{watch}\n", 3, "space"))
 }
 
+// Fire, Medic and Power in Hebrew, and Police and 3 in Arabic.
+const fire = "\u{5d0}\u{5e9}"
+const medic = "\u{5de}\u{5d3}\u{5d0}"
+const power = "\u{5d7}\u{5e9}\u{5de}\u{5dc}"
+const police = "\u{634}\u{631}\u{637}\u{629}"
+const three = "\u{663}"
+
+// Here a `|` stands for a left-to-right mark.
+fn marked(text: Str) -> Text { text.replace("|", "\u{200e}") }
+
+test "a census has a mark on each side of a right-to-left name" with scenarios {
+  site = """
+    tx {fire} 154280000
+    tx {medic} 155340000
+    tx Sheriff 156400000
+    rx {power} 153212500 153227500
+
+    """
+  expected = """
+    Examined 287 products of 3 transmitters, up to order 7.
+
+    Receiver |{power}|, 153,212,500 to 153,227,500 Hz: 4 products
+      order         1  2  3  4  5  6  7  total
+      products      0  0  2  0  1  0  1      4
+      with |{fire}|       0  0  2  0  0  0  1      3
+      with |{medic}|      0  0  2  0  1  0  1      4
+      with Sheriff  0  0  1  0  1  0  1      3
+
+      order 3  153,220,000 Hz  2*|{fire}| - |{medic}|
+      order 3  153,220,000 Hz  |{fire}| + |{medic}| - Sheriff
+      order 5  153,220,000 Hz  3*|{medic}| - 2*Sheriff
+      and 1 more
+
+    """
+  with_tool(() => {
+    expect run_command("--list 3", input: site) == CommandResult { stdout: marked(expected) }
+  })
+}
+
+test "a ranking has a mark on each side of a right-to-left name" with scenarios {
+  site = """
+    tx Fire 154280000
+    tx Medic 155340000
+    tx {police} 156400000
+    rx {power} 153212500 153227500
+    try Ch1 153750000
+    try {three} 158745000 157452500 157467500
+
+    """
+  expected = """
+    Ranked 2 candidates for a site of 3 transmitters, up to order 7.
+
+      rank  candidate  1  2  3  4  5  6  7  total
+         1  Ch1        0  0  1  0  1  0  2      4
+         2  |{three}|          0  0  2  0  1  0  1      4
+
+    Candidate Ch1, 153,750,000 Hz: 4 new hits
+      order    1  2  3  4  5  6  7  total
+      in |{power}|  0  0  1  0  1  0  2      4
+
+      order 3  153,220,000 Hz  in |{power}|  2*Ch1 - Fire
+      order 5  153,220,000 Hz  in |{power}|  |{police}| + 2*Ch1 - 2*Medic
+      and 2 more
+
+    Candidate |{three}|, 158,745,000 Hz, receiving 157,452,500 to 157,467,500 Hz: 4 new hits
+      order  1  2  3  4  5  6  7  total
+      in |{three}|   0  0  2  0  1  0  1      4
+
+      order 3  157,460,000 Hz  in |{three}|  Medic + |{police}| - Fire
+      order 3  157,460,000 Hz  in |{three}|  2*|{police}| - Medic
+      and 2 more
+
+    """
+  with_tool(() => {
+    expect run_command("--rank --list 2", input: site) == CommandResult { stdout: marked(expected) }
+  })
+}
+
 test "the help gives the file's format" with scenarios {
   with_tool(() => {
     help = run_command("--help").stdout
