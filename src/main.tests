@@ -2,12 +2,15 @@
 import random
 import sim
 import tasks
+import unicode
 import server/scenarios { CommandResult, run_command, start_command }
 import ./helpers {
   CrowdedSite, CrowdedTrial, Slack, file_of, raised, receiver_of, site_of, with_tries,
 }
 import ./model
-import ./model_report { expected_lines, expected_ranking_lines, single_spaced }
+import ./model_report {
+  expected_lines, expected_ranking_lines, right_to_left_blocks, single_spaced,
+}
 
 const pair = "tx A 150000000\ntx B 151000000\nrx R 148990000 149010000\n"
 
@@ -764,6 +767,85 @@ test "a ranking has a mark on each side of a right-to-left name" with scenarios 
     """
   with_tool(() => {
     expect run_command("--rank --list 2", input: site) == CommandResult { stdout: marked(expected) }
+  })
+}
+
+// Every kind of row and heading is in this site's reports. The affixes go on its names in turn.
+fn site_named_with(affixes: [(Text, Text)]) -> Site {
+  var site =
+    with_tries(site_of([1000, 1300], [(1, 700), (2000, 2600)]), [(1100, (1, 1000)), (9, none)])
+  var names = List.filled_by(6, at => {
+    (before, after) = affixes[at % affixes.size]
+    "{before}{at}{after}"
+  })
+
+  for edit transmitter in site.transmitters { transmitter.name = names.remove(0) }
+  for edit receiver in site.receivers { receiver.name = names.remove(0) }
+  for edit candidate in site.candidates { candidate.name = names.remove(0) }
+  site
+}
+
+fn expect_model_reports(site: Site) {
+  expect_model_report("--list 99", site, 99)
+  expect_model_ranking("--list 99", site, 99)
+}
+
+test "a name is marked up to each end of the right-to-left blocks, and no further" with scenarios {
+  with_tool(() => {
+    for (first, last) in right_to_left_blocks {
+      for code in [first - 1, first, first + 1, last - 1, last, last + 1] {
+        char = Char.of(u32(code)) else panic("not a character")
+        if unicode.is_default_ignorable(char) { continue }
+        expect_model_reports(site_named_with([("{char}", "")]))
+      }
+    }
+  })
+}
+
+table Affix    | text: Str {
+  empty        | ""
+  latin        | "Süd"
+  bracket      | "("
+  wide         | "\u{6d88}\u{9632}"
+  accent       | "\u{301}"
+  hebrew       | "\u{5d0}\u{5b5}\u{5e9}"
+  arabic_digit | "\u{663}"
+  adlam        | "\u{1e900}"
+}
+
+type Affixes = List<(Affix, Affix)> where 1 <= it.size <= 6
+
+// Returns the site with each name spelled in as many columns of ASCII.
+fn in_ascii(take site: Site) -> Site {
+  for edit transmitter in site.transmitters { transmitter.name = as_ascii(transmitter.name) }
+  for edit receiver in site.receivers { receiver.name = as_ascii(receiver.name) }
+  for edit candidate in site.candidates { candidate.name = as_ascii(candidate.name) }
+  site
+}
+
+// A mark takes no columns, and so is dropped.
+fn as_ascii(text: Str) -> Text {
+  var ascii = ""
+  for char in text.chars {
+    if Int(char) < 128 {
+      ascii.push_char(char)
+    } else {
+      ascii.add("x".repeat(unicode.char_width(char)))
+    }
+  }
+
+  ascii
+}
+
+test "in any mix of scripts, the right names are marked and the columns line up" (affixes: Affixes)
+    with scenarios {
+  site = site_named_with(affixes.map(((before, after)) => ("{before.text}", "{after.text}")))
+  with_tool(() => {
+    expect_model_reports(site)
+    for arguments in ["", "--rank"] {
+      expect as_ascii(run_command(arguments, input: file_of(site)).stdout)
+        == run_command(arguments, input: file_of(in_ascii(site))).stdout
+    }
   })
 }
 

@@ -15,7 +15,7 @@ pub fn expected_lines(site: Site, list_limit: Size) -> List<Text> {
   for index, receiver in site.receivers {
     findings = census.receivers[index]
     total = findings.by_order.sum()
-    var title = "Receiver {receiver.name},"
+    var title = "Receiver {printed(receiver.name)},"
     for at, band in model.passbands(receiver) {
       if at > 0 { title.add(" and") }
       title.add(" {band.low.with_commas()} to {band.high.with_commas()} Hz")
@@ -27,6 +27,25 @@ pub fn expected_lines(site: Site, list_limit: Size) -> List<Text> {
   }
 
   lines
+}
+
+// The first and the last code point of each.
+pub const right_to_left_blocks: List<(Int, Int)> = [
+  (0x590, 0x8ff),
+  (0xfb1d, 0xfdff),
+  (0xfe70, 0xfeff),
+  (0x10800, 0x10fff),
+  (0x1e800, 0x1efff),
+]
+
+fn printed(name: Str) -> Text {
+  for char in name.chars {
+    for (first, last) in right_to_left_blocks {
+      if first <= Int(char) <= last { return "\u{200e}{name}\u{200e}" }
+    }
+  }
+
+  name
 }
 
 fn counted(count: Int, noun: Str) -> Text {
@@ -41,7 +60,7 @@ fn table_lines(findings: Findings, site: Site) -> List<Text> {
   var lines: List<Text> = ["order 1 2 3 4 5 6 7 total", row("products", findings.by_order)]
   for carrier, counts in findings.by_carrier {
     if counts != [0; 7] {
-      lines.push(row("with {site.transmitters[carrier].name}", counts))
+      lines.push(row("with {printed(site.transmitters[carrier].name)}", counts))
     }
   }
 
@@ -67,7 +86,8 @@ pub fn expected_ranking_lines(site: Site, list_limit: Size) -> List<Text> {
   lines.push("Ranked {candidates} for a site of {transmitters}, up to order 7.")
   lines += ["", "rank candidate 1 2 3 4 5 6 7 total"]
   for (rank, at) in model.ranks(all_hits.map(hits => hits.by_order)) {
-    lines.push(row("{rank.with_commas()} {site.candidates[at].name}", all_hits[at].by_order))
+    name = printed(site.candidates[at].name)
+    lines.push(row("{rank.with_commas()} {name}", all_hits[at].by_order))
     sections += candidate_lines(site, site.candidates[at], all_hits[at])
   }
 
@@ -77,19 +97,23 @@ pub fn expected_ranking_lines(site: Site, list_limit: Size) -> List<Text> {
 fn candidate_lines(site: Site, candidate: Candidate, hits: NewHits) -> List<Text> {
   after = model.built(site, candidate)
   total = hits.by_order.sum()
-  var title = "Candidate {candidate.name}, {candidate.hertz.with_commas()} Hz"
+  var title = "Candidate {printed(candidate.name)}, {candidate.hertz.with_commas()} Hz"
   if candidate.band is some(band) {
     title.add(", receiving {band.low.with_commas()} to {band.high.with_commas()} Hz")
   }
 
   var lines: List<Text> = ["", "{title}: {counted(total, "new hit")}"]
   if total > 0 { lines.push("order 1 2 3 4 5 6 7 total") }
-  for (at, counts) in hits.rows { lines.push(row("in {after.receivers[at].name}", counts)) }
+  for (at, counts) in hits.rows {
+    lines.push(row("in {printed(after.receivers[at].name)}", counts))
+  }
+
   if hits.listed.is_empty() { return lines }
 
   lines.push("")
   for (vector, at) in hits.listed {
-    place = "{Int(model.hertz_of(vector, after)).with_commas()} Hz in {after.receivers[at].name}"
+    receiver = printed(after.receivers[at].name)
+    place = "{Int(model.hertz_of(vector, after)).with_commas()} Hz in {receiver}"
     lines.push("order {order_of(vector)} {place} {formula(vector, after)}")
   }
 
@@ -109,7 +133,7 @@ fn formula(vector: Vector, site: Site) -> Text {
       if multiple <= 0 { continue }
       if text != "" { text.add(operator) }
       if multiple > 1 { text.add("{multiple}*") }
-      text.add(transmitter.name)
+      text.add(printed(transmitter.name))
     }
   }
 
