@@ -1,7 +1,10 @@
 # Notes
 
 ## Open questions about the spec
-None.
+- Should a transmitter or a candidate be refused if its name only *shows* as starting with a
+  multiple? A right-to-left name is still laid out from the right between its marks, so a Hebrew
+  letter followed by `*2` shows as `2*` and that letter, like another carrier's second harmonic.
+  It's accepted, since right-to-left names are to be kept, and its terms and rows stay in order.
 
 ## Rules that must always hold
 1. Every product of order up to seven is counted exactly once, and nothing else is counted. A vector
@@ -23,6 +26,7 @@ None.
     a receiver could have more, and no slower. The rules for names and for digits in groups apply to
     it all the same.
 12. A correct line is refused if I split any of its frequencies into groups of three digits.
+13. Formulas and table rows read in the printed order, whatever names are accepted.
 
 ## Other rules
 - A lone carrier is a product of order 1, and its harmonics are products too.

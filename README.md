@@ -49,6 +49,11 @@ The site is whatever was read to the end of the input, even nothing, so a file t
 can pass for a smaller site. Names are compared byte for byte, so two that only look alike are
 different names.
 
+A name may be in a right-to-left script, such as Hebrew or Arabic. If it has a character in
+U+0590–08FF, U+FB1D–FDFF, U+FE70–FEFF, U+10800–10FFF or U+1E800–1EFFF, both reports print it between
+two left-to-right marks (U+200E), so that formulas and rows are shown in their order. The marks take
+no room in a column. Leave them out if you copy such a name back into a site.
+
 It exits with 1 for a mistake in the site, 2 for a wrong option or an unreadable file, 3 if the
 report couldn't be written, and 4 if the census was cut short from within. A signal such as Ctrl-C
 ends it in the usual way. So does a closed pipe, as after `| head`, with 141. A census or a
@@ -182,7 +187,9 @@ rely on these checks, since they can't follow a message from one task to another
 - The order of a candidate's `in` rows, and that equal candidates stay in the file's order.
 - That ranking 100 candidates for 24 transmitters takes less CPU time than 100 censuses.
 - Turning the results into text, including the formulas, and the number after "Examined".
-- That no accepted name makes a formula read as another product's.
+- That no accepted name makes a formula read as another product's, in the order that it's printed.
+- That Unicode's bidirectional rules move nothing in a report but a name's own characters. That test
+  needs FriBidi, and is skipped without it.
 - That the time keeps in step with the site's length, and that a product is only compared with the
   bands that are near it.
 - That nothing overflows, up to the highest frequencies that are accepted. An overflow would stop

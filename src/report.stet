@@ -3,6 +3,7 @@ import unicode
 import ./exact { is_exact }
 import ./gain { is_exact_harm }
 import ./harm { Harm }
+import ./layout { indented_table, named }
 import ./product { max_order, terms }
 import ./ranking { Ranked, is_in_order }
 import ./shortlist { Listed }
@@ -15,8 +16,7 @@ pub fn report(site: Site, tally: Tally) -> Text {
   transmitters = site.transmitters.size.with_noun("transmitter", "transmitters")
   var text = "Examined {products(tally.examined)} of {transmitters}, up to order {max_order}.\n"
   for index, receiver in site.receivers {
-    text.push('\n')
-    text.add(receiver_section(site, receiver, tally.receivers[index]))
+    add_receiver_section(edit text, site, receiver, tally.receivers[index])
   }
 
   text
@@ -24,22 +24,24 @@ pub fn report(site: Site, tally: Tally) -> Text {
 
 fn products(count: Int) -> Text { count.with_noun("product", "products") }
 
-fn receiver_section(site: Site, receiver: Receiver, landings: Landings) -> Text {
+fn add_receiver_section(edit text: Text, site: Site, receiver: Receiver, landings: Landings) {
   total = landings.by_order.sum()
-  var bands = band_text(receiver.band)
-  for band in receiver.more_bands { bands.add(" and {band_text(band)}") }
-  heading = "Receiver {receiver.name}, {bands}: {products(total)}\n"
-  if total == 0 { return heading }
+  text.add(named("\nReceiver ", receiver.name))
+  text.add(", {band_text(receiver.band)}")
+  for band in receiver.more_bands { text.add(" and {band_text(band)}") }
+  text.add(": {products(total)}\n")
+  if total == 0 { return }
   listed =
     landings.lowest.ranked().map(product => product_cells(product) + [formula(site, product)])
-  heading + carrier_table(site, landings) + product_list(listed, total)
+  text.add(carrier_table(site, landings))
+  text.add(product_list(listed, total))
 }
 
 fn carrier_table(site: Site, landings: Landings) -> Text {
   var rows: List<List<Text>> = [counts_row("products", landings.by_order)]
   for carrier, counts in landings.by_carrier {
     if counts.sum() > 0 {
-      rows.push(counts_row("with {site.transmitters[carrier].name}", counts))
+      rows.push(counts_row(named("with ", site.transmitters[carrier].name), counts))
     }
   }
 
@@ -62,33 +64,32 @@ pub fn ranking_report(site: Site, ranking: [Ranked]) -> Text {
 fn ranking_table(ranking: [Ranked]) -> Text {
   var rows: List<List<Text>> = [["rank"] + header_row("candidate")]
   for ranked in ranking {
-    counts = counts_row(ranked.harm.candidate.name, ranked.harm.by_order)
+    counts = counts_row(named("", ranked.harm.candidate.name), ranked.harm.by_order)
     rows.push([ranked.rank.with_commas()] + counts)
   }
 
-  indent(unicode.format_table(rows, [unicode.Align.right] + counts_alignments))
+  indented_table(rows, [unicode.Align.right] + counts_alignments)
 }
 
 fn candidate_section(site: Site, harm: Harm) -> Text {
   candidate = harm.candidate
   total = harm.by_order.sum()
-  var heading = "Candidate {candidate.name}, {candidate.hertz.with_commas()} Hz"
+  var heading = named("Candidate ", candidate.name)
+  heading.add(", {candidate.hertz.with_commas()} Hz")
   if candidate.band is some(band) { heading.add(", receiving {band_text(band)}") }
   heading.add(": {total.with_noun("new hit", "new hits")}\n")
   if total == 0 { return heading }
 
   built = site.with_candidate(candidate)
-  rows = harm.by_receiver.map((receiver, counts) => {
-    counts_row("in {built.receivers[receiver].name}", counts)
-  })
-
+  rows = harm.by_receiver.map((receiver, counts) => counts_row(in_cell(built, receiver), counts))
   listed = harm.lowest.map(hit => {
-    product_cells(hit.product)
-      + ["in {built.receivers[hit.receiver].name}", formula(built, hit.product)]
+    product_cells(hit.product) + [in_cell(built, hit.receiver), formula(built, hit.product)]
   })
 
   heading + counts_table(rows) + product_list(listed, total)
 }
+
+fn in_cell(site: Site, receiver: Int) -> Text { named("in ", site.receivers[receiver].name) }
 
 fn band_text(band: Passband) -> Text { "{band.low.with_commas()} to {band.high.with_commas()} Hz" }
 
@@ -96,7 +97,7 @@ const counts_alignments: List<unicode.Align> =
   [unicode.Align.left] + List.filled(max_order + 1, :right)
 
 fn counts_table(rows: List<List<Text>>) -> Text {
-  indent(unicode.format_table([header_row("order")] + rows, counts_alignments))
+  indented_table([header_row("order")] + rows, counts_alignments)
 }
 
 fn header_row(label: Text) -> List<Text> {
@@ -116,9 +117,9 @@ fn product_cells(product: Listed) -> List<Text> {
 // Each row starts with its product's cells.
 fn product_list(rows: [List<Text>], total: Int) -> Text {
   if rows.is_empty() { return "" }
-  var text = unicode.format_table(rows, [:left, :right])
-  if total > rows.size { text.add("and {(total - rows.size).with_commas()} more\n") }
-  "\n" + indent(text)
+  var text = indented_table(rows, [:left, :right])
+  if total > rows.size { text.add("  and {(total - rows.size).with_commas()} more\n") }
+  "\n" + text
 }
 
 // Writes a product with the sign that makes its frequency positive, and what it adds first, as in
@@ -126,8 +127,8 @@ fn product_list(rows: [List<Text>], total: Int) -> Text {
 fn formula(site: Site, listed: Listed) -> Text {
   var added = List<Text>(), subtracted = List<Text>()
   for term in terms(listed.steps) {
-    name = site.transmitters[term.carrier].name
-    multiple = if term.coefficient.abs() == 1 { name } else { "{term.coefficient.abs()}*{name}" }
+    times = if term.coefficient.abs() == 1 { "" } else { "{term.coefficient.abs()}*" }
+    multiple = named(times, site.transmitters[term.carrier].name)
     if term.coefficient.sign() == listed.sum.sign() {
       added.push(multiple)
     } else {
@@ -137,5 +138,3 @@ fn formula(site: Site, listed: Listed) -> Text {
 
   ([added.join(" + ")] + subtracted).join(" - ")
 }
-
-fn indent(text: Str) -> Text { text.lines().map(line => "  {line}\n").join("") }
