@@ -849,6 +849,15 @@ test "in any mix of scripts, the right names are marked and the columns line up"
   })
 }
 
+test "an invisible character makes no second carrier, and hides no multiple" with scenarios {
+  fire_line = "\u{feff}# A comment may have a zero-width space:\u{200b}\ntx Fire 154280000\n"
+  with_tool(() => {
+    twice = "{fire_line}tx Fire\u{200b} 154280000\nrx R 154280000 154280000\n"
+    expect_refusal(twice, 3, "invisible")
+    expect_refusal("tx A 100\ntx \u{200b}2*A 130\nrx R 130 130\n", 2, "invisible")
+  })
+}
+
 test "the help gives the file's format" with scenarios {
   with_tool(() => {
     help = run_command("--help").stdout
