@@ -261,6 +261,42 @@ test "whichever spaces are between a line's words, it's read as it looks or refu
   }
 }
 
+// Default_Ignorable_Code_Point, from Unicode's data, as the first and the last of each range.
+const invisible_ranges: List<(Int, Int)> = [
+  (0xad, 0xad),
+  (0x34f, 0x34f),
+  (0x61c, 0x61c),
+  (0x115f, 0x1160),
+  (0x17b4, 0x17b5),
+  (0x180b, 0x180f),
+  (0x200b, 0x200f),
+  (0x202a, 0x202e),
+  (0x2060, 0x206f),
+  (0x3164, 0x3164),
+  (0xfe00, 0xfe0f),
+  (0xfeff, 0xfeff),
+  (0xffa0, 0xffa0),
+  (0xfff0, 0xfff8),
+  (0x1bca0, 0x1bca3),
+  (0x1d173, 0x1d17a),
+  (0xe0000, 0xe0fff),
+]
+
+test "no name has an invisible character anywhere, though a comment may" {
+  (kind, numbers) = each(("tx", "1"), ("rx", "1 2"), ("try", "1"), ("try", "1 0 1000"))
+  for (first, last) in invisible_ranges {
+    for code in first - 1..=last + 1 {
+      char = Char.of(u32(code)) else panic("not a character")
+      for name in ["{char}", "{char}BC", "B{char}C", "BC{char}"] {
+        is_named_invisible = problem_with("{kind} {name} {numbers}")?.message.contains("invisible")
+        expect (is_named_invisible else false) == (first <= code <= last)
+      }
+
+      if first <= code <= last { expect problem_with("{kind} B {numbers} #{char}") is none }
+    }
+  }
+}
+
 // Unicode's line breaking rules have all of these end a line.
 const line_endings: List<Text> = [
   "\n",
