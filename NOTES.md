@@ -48,6 +48,7 @@
 - A carrier is from 1 to 1,317,624,576,693,539,401 Hz, so that seven add up within 64 bits. A band's
   edges are from 0 to 2^63 - 1, and may be equal.
 - A name is one word, with no `#`, control character, or no-break or other Unicode space.
+- A control character that's also invisible, such as a direction mark, is reported as invisible.
 - No two transmitters share a name, nor two receivers, but a transmitter and a receiver may. A
   candidate shares its name with nothing else, and the later line is the wrong one.
 - A transmitter's name can't read as part of a formula. It can't start with `+`, `-` or a multiple

@@ -47,7 +47,8 @@ were switched off. With no file, the site is read from standard input.
 
 The site is whatever was read to the end of the input, even nothing, so a file that was cut short
 can pass for a smaller site. Names are compared byte for byte, so two that only look alike are
-different names.
+different names. A name is refused if it has a Unicode space, or an invisible character (Unicode's
+Default_Ignorable_Code_Point), such as a zero-width space or joiner.
 
 A name may be in a right-to-left script, such as Hebrew or Arabic. If it has a character in
 U+0590–08FF, U+FB1D–FDFF, U+FE70–FEFF, U+10800–10FFF or U+1E800–1EFFF, both reports print it between
@@ -178,6 +179,7 @@ rely on these checks, since they can't follow a message from one task to another
 - That a census or a ranking finishes. Simulated runs reorder and cancel the tasks, and check
   throughout a census that no vector has been tallied twice.
 - Reading the site, to its last line, however its lines end and whichever spaces they have.
+- That a name with an invisible character is refused.
 - That a correct line is refused if any of its frequencies is split into groups of three digits.
 - That a run that's stopped by a signal while it counts prints no report.
 - That the products that a census lists are the lowest, and as many as were asked for.

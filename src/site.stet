@@ -1,4 +1,5 @@
 // A radio site, and the text file that describes one.
+import unicode
 
 // The most that a carrier can be if seven of them are to add up exactly in 64 bits.
 pub const max_carrier_hertz = Int.max_value() / 7
@@ -37,6 +38,7 @@ pub table Problem  | message: Str {
   unknown_line     | "expected `tx NAME HERTZ` or `rx NAME LOW HIGH`"
   malformed_try    | "expected `try NAME HERTZ` or `try NAME HERTZ LOW HIGH`"
   unpaired_edge    | "the last edge has no partner, and each passband needs `LOW HIGH`"
+  invisible_name   | "the name has an invisible character, such as a zero-width space"
   unprintable_name | "the name has a control character"
   formula_name     | "a transmitter's name can't have a space, or start like `+A`, `-A` or `2*A`"
   spaced_name      | "a receiver's name can't have a no-break or other Unicode space"
@@ -117,6 +119,7 @@ fn has_line_break(text: [u8]) -> Bool {
 }
 
 fn check_name(name: Str) {
+  if name.chars.any(char => unicode.is_default_ignorable(char)) { fail Problem.invisible_name }
   for char in name.chars {
     if char.is_unsafe_to_print() { fail Problem.unprintable_name }
   }

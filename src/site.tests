@@ -32,7 +32,9 @@ test problem_with {
   "# More\rtx B 1\r"           => :stray_break
   "\u{c}tx B 1"                => none
   "tx B\u{1b} 1"               => :unprintable_name
-  "rx S\u{202e} 1 2"           => :unprintable_name
+  "rx S\u{9b} 1 2"             => :unprintable_name
+  "rx S\u{202e} 1 2"           => :invisible_name
+  "rx \u{200e}\u{5d0} 1 2"     => :invisible_name
   "tx 2*A 1"                   => :formula_name
   "tx -A 1"                    => :formula_name
   "tx + 1"                     => :formula_name
