@@ -858,6 +858,12 @@ test "an invisible character makes no second carrier, and hides no multiple" wit
   })
 }
 
+test "a name can't start with a multiple that's too long for 64 bits" with scenarios {
+  with_tool(() => {
+    expect_refusal("tx D*Star 100\ntx 18446744073709551616*A 130\nrx R 130 130\n", 2, "`2*A`")
+  })
+}
+
 test "the help gives the file's format" with scenarios {
   with_tool(() => {
     help = run_command("--help").stdout
