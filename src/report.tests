@@ -41,8 +41,8 @@ fn read_formula(words: [Str], site: Site) -> Vector {
 
 // Returns the multiple and the name in a word such as `A`, `2*A` or `-A`.
 fn read_term(word: Str) -> (Int, Str) {
-  if word.cut('*') is (multiple, some(name)) and multiple.to_int() is some(size) {
-    return (size, name)
+  if word.cut('*') is (multiple, some(name)) and multiple.to_float() is not none {
+    return (multiple.to_int() else panic("no product has such a multiple"), name)
   }
 
   if word.strip_prefix("-") is some(name) { (-1, name) } else { (1, word.trim_prefix("+")) }
@@ -71,7 +71,7 @@ test "each printed formula works out to the order and the frequency that are pri
 }
 
 // Every name is tried that's up to three of these.
-const name_pieces: List<Text> = ["", "A", "2", "*", "+", "-", "\u{a0}"]
+const name_pieces: List<Text> = ["", "A", "2", "18446744073709551616", "*", "+", "-", "\u{a0}"]
 
 test "whatever name a site is accepted with, its formulas read as the products that they are" {
   last = name_pieces[each(1..name_pieces.size)]

@@ -299,6 +299,28 @@ test "no name has an invisible character anywhere, though a comment may" {
   }
 }
 
+type Digit = Int where 0 <= it <= 9
+type Digits = List<Digit> where it.size >= 1
+
+test "a carrier's name can have any digits, unless they're a multiple at its start" (
+  digits: Digits,
+) {
+  for repeats in [1, 2, 19, 20, 21, 40, 400] {
+    number = digits.map(digit => "{digit}").join("").repeat(repeats)
+    for kind in ["tx", "try"] {
+      for name in ["{number}*A", "{number}*", "{number}*2*A"] {
+        expect problem_with("{kind} {name} 1") == :formula_name
+      }
+
+      for name in [number, "{number}m*A", "A{number}*A", "A*{number}", "*{number}"] {
+        expect problem_with("{kind} {name} 1") is none
+      }
+    }
+
+    expect problem_with("rx {number}*A 1 2") is none
+  }
+}
+
 // Unicode's line breaking rules have all of these end a line.
 const line_endings: List<Text> = [
   "\n",
