@@ -52,7 +52,7 @@
 - No two transmitters share a name, nor two receivers, but a transmitter and a receiver may. A
   candidate shares its name with nothing else, and the later line is the wrong one.
 - A transmitter's name can't read as part of a formula. It can't start with `+`, `-` or a multiple
-  such as `2*`. `D*Star` and `2m-Link` are accepted.
+  such as `2*`, however many digits it has. `D*Star` and `2m-Link` are accepted.
 - `#` starts a comment anywhere on a line. Lines end with LF or CR LF. Any other line break that
   splits a line, such as a bare CR or U+2028, is refused, even in a comment.
 - The first wrong line stops the run, and is reported by its number.

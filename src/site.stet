@@ -131,13 +131,17 @@ fn has_space(name: Str) -> Bool { name.chars.any(char => char.is_space()) }
 // The report writes formulas such as `2*A - B` with the transmitters' names as they are.
 fn reads_as_formula(name: Str) -> Bool {
   (before_star, after_star) = name.cut('*')
-  has_multiple = after_star is not none and before_star.to_u64() is not none
+  has_multiple = after_star is not none and is_digits(before_star)
   has_sign = name.starts_with("+") or name.starts_with("-")
   has_multiple or has_sign or has_space(name)
 }
 
+fn is_digits(text: Str) -> Bool {
+  not text.is_empty() and text.bytes.all(byte => byte.is_digit())
+}
+
 fn parse_hertz(digits: Str) -> Int {
-  if not digits.bytes.all(byte => byte.is_digit()) { fail Problem.not_hertz }
+  if not is_digits(digits) { fail Problem.not_hertz }
   digits.parse_digits(10) else fail Problem.too_high
 }
 
