@@ -6,14 +6,17 @@ const left_to_right_mark = "\u{200e}"
 // Returns the prefix and then the name, as it's printed. Without the marks, a viewer would turn
 // around the terms and counts beside a right-to-left name.
 pub fn named(prefix: Str, name: Str) -> Text {
-  needs_marks = not name.is_ascii() and name.chars.any(char => is_right_to_left(char))
-  mark = if needs_marks { left_to_right_mark } else { "" }
+  mark = if has_right_to_left(name) { left_to_right_mark } else { "" }
   "{prefix}{mark}{name}{mark}"
 }
 
-fn is_right_to_left(char: Char) -> Bool {
-  Int(char) is 0x590..=0x8ff | 0xfb1d..=0xfdff | 0xfe70..=0xfeff | 0x10800..=0x10fff
-    | 0x1e800..=0x1efff
+fn has_right_to_left(name: Str) -> Bool {
+  // Each such character starts with one of these bytes, so most names needn't be decoded.
+  if not name.bytes.any(byte => byte is 0xd6..=0xe0 | 0xef | 0xf0) { return false }
+  name.chars.any(char => {
+    Int(char) is 0x590..=0x8ff | 0xfb1d..=0xfdff | 0xfe70..=0xfeff | 0x10800..=0x10fff
+      | 0x1e800..=0x1efff
+  })
 }
 
 // Returns the rows with two spaces before each column. Columns past the alignments are aligned

@@ -27,8 +27,8 @@ fn products(count: Int) -> Text { count.with_noun("product", "products") }
 fn add_receiver_section(edit text: Text, site: Site, receiver: Receiver, landings: Landings) {
   total = landings.by_order.sum()
   text.add(named("\nReceiver ", receiver.name))
-  text.add(", {band_text(receiver.band)}")
-  for band in receiver.more_bands { text.add(" and {band_text(band)}") }
+  add_band(edit text, ", ", receiver.band)
+  for band in receiver.more_bands { add_band(edit text, " and ", band) }
   text.add(": {products(total)}\n")
   if total == 0 { return }
   listed =
@@ -76,7 +76,7 @@ fn candidate_section(site: Site, harm: Harm) -> Text {
   total = harm.by_order.sum()
   var heading = named("Candidate ", candidate.name)
   heading.add(", {candidate.hertz.with_commas()} Hz")
-  if candidate.band is some(band) { heading.add(", receiving {band_text(band)}") }
+  if candidate.band is some(band) { add_band(edit heading, ", receiving ", band) }
   heading.add(": {total.with_noun("new hit", "new hits")}\n")
   if total == 0 { return heading }
 
@@ -91,7 +91,9 @@ fn candidate_section(site: Site, harm: Harm) -> Text {
 
 fn in_cell(site: Site, receiver: Int) -> Text { named("in ", site.receivers[receiver].name) }
 
-fn band_text(band: Passband) -> Text { "{band.low.with_commas()} to {band.high.with_commas()} Hz" }
+fn add_band(edit text: Text, prefix: Str, band: Passband) {
+  text.add("{prefix}{band.low.with_commas()} to {band.high.with_commas()} Hz")
+}
 
 const counts_alignments: List<unicode.Align> =
   [unicode.Align.left] + List.filled(max_order + 1, :right)

@@ -57,14 +57,13 @@ pub data InvalidLine { number: Int, problem: Problem }
 data Names { transmitters: Set<Text> = Set(), receivers: Set<Text> = Set() }
 
 fn Names.add_transmitter(edit self, name: Str) {
-  check_name(name)
+  check_name(name, if_spaced: :formula_name)
   if reads_as_formula(name) { fail Problem.formula_name }
   if not @transmitters.add(name) { fail Problem.repeated_name }
 }
 
 fn Names.add_receiver(edit self, name: Str) {
-  check_name(name)
-  if has_space(name) { fail Problem.spaced_name }
+  check_name(name, if_spaced: :spaced_name)
   if not @receivers.add(name) { fail Problem.repeated_name }
 }
 
@@ -115,25 +114,31 @@ fn Site.add_line(edit self, line: [u8], edit names: Names) {
 }
 
 fn has_line_break(text: [u8]) -> Bool {
+  // Each ends with one of these bytes, so most lines take one pass.
+  if text.count(byte => byte is 0xb..=0xd | 0x85 | 0xa8 | 0xa9) == 0 { return false }
   ["\r", "\u{b}", "\u{c}", "\u{85}", "\u{2028}", "\u{2029}"].any(mark => text.contains(mark))
 }
 
-fn check_name(name: Str) {
-  if name.chars.any(char => unicode.is_default_ignorable(char)) { fail Problem.invisible_name }
-  for char in name.chars {
-    if char.is_unsafe_to_print() { fail Problem.unprintable_name }
-  }
-}
-
 // Only ASCII's spaces end a word, so any other would join what looks like the next word to a name.
-fn has_space(name: Str) -> Bool { name.chars.any(char => char.is_space()) }
+fn check_name(name: Str, if_spaced: Problem) {
+  var has_control = false, has_space = false
+  for char in name.chars {
+    if char is '!'..='~' { continue }  // Most are, and this spares them the lookups.
+    if unicode.is_default_ignorable(char) { fail Problem.invisible_name }
+    if char.is_unsafe_to_print() { has_control = true }
+    if char.is_space() { has_space = true }
+  }
+
+  if has_control { fail Problem.unprintable_name }
+  if has_space { fail if_spaced }
+}
 
 // The report writes formulas such as `2*A - B` with the transmitters' names as they are.
 fn reads_as_formula(name: Str) -> Bool {
   (before_star, after_star) = name.cut('*')
   has_multiple = after_star is not none and is_digits(before_star)
   has_sign = name.starts_with("+") or name.starts_with("-")
-  has_multiple or has_sign or has_space(name)
+  has_multiple or has_sign
 }
 
 fn is_digits(text: Str) -> Bool {
