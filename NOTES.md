@@ -23,8 +23,8 @@
 9. No candidate is ranked above one that has fewer new hits at the lowest order where they differ.
 10. The order in which I write a receiver's passbands changes only its heading.
 11. A site whose receivers have one passband each gets the same census and ranking as it did before
-    a receiver could have more, and no slower. The rules for names and for digits in groups apply to
-    it all the same.
+    a receiver could have more, and no slower. The rules for reading and printing names, and against
+    digits in groups, apply to it all the same.
 12. A correct line is refused if I split any of its frequencies into groups of three digits.
 13. Formulas and table rows read in the printed order, whatever names are accepted.
 

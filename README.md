@@ -187,7 +187,8 @@ rely on these checks, since they can't follow a message from one task to another
 - That the hits listed for a candidate are its lowest new hits, each listed once, with the right
   frequency and receiver.
 - The order of a candidate's `in` rows, and that equal candidates stay in the file's order.
-- That ranking 100 candidates for 24 transmitters takes less CPU time than 100 censuses.
+- That ranking 100 candidates for 24 transmitters takes less CPU time than 100 censuses. That
+  target is for repeaters with bands of up to 1 MHz, and the test's are 12.5 kHz.
 - Turning the results into text, including the formulas, and the number after "Examined".
 - That no accepted name makes a formula read as another product's, in the order that it's printed.
 - That Unicode's bidirectional rules move nothing in a report but a name's own characters. That test

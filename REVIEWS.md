@@ -1,5 +1,8 @@
 # Reviews
 
+The owner has since decided all the questions in these two reviews. README.md and NOTES.md have the
+rules as they stand.
+
 ## 2027-01-07, at d1d6394: no bug found
 
 ### For the owner to decide
