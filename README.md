@@ -53,7 +53,9 @@ Default_Ignorable_Code_Point), such as a zero-width space or joiner.
 A name may be in a right-to-left script, such as Hebrew or Arabic. If it has a character in
 U+0590–08FF, U+FB1D–FDFF, U+FE70–FEFF, U+10800–10FFF or U+1E800–1EFFF, both reports print it between
 two left-to-right marks (U+200E), so that formulas and rows are shown in their order. The marks take
-no room in a column. Leave them out if you copy such a name back into a site.
+no room in a column. Leave them out if you copy such a name back into a site. The name itself is
+still laid out from the right, so a Hebrew letter followed by `*2` shows as `2*` and that letter,
+like another carrier's second harmonic. Such a name is accepted.
 
 It exits with 1 for a mistake in the site, 2 for a wrong option or an unreadable file, 3 if the
 report couldn't be written, and 4 if the census was cut short from within. A signal such as Ctrl-C
