@@ -3,6 +3,7 @@
 import sim
 import tasks
 import server/scenarios { CommandResult, run_command, start_command }
+import ./end_to_end/checks { expect_refusal }
 import ./helpers { file_of, site_of, with_tries }
 
 const pair = "tx A 150000000\ntx B 151000000\nrx R 148990000 149010000\n"
@@ -60,13 +61,14 @@ test "the help gives the file's format" with scenarios {
   })
 }
 
-test "a site that can't be read in full gets no report" with scenarios {
+test "a site with a wrong line gets no report" with scenarios {
   with_tool(() => {
-    expect run_command("", input: "{pair}tx C 152.5\n") == CommandResult {
-      exit_code: 1,
-      stderr: "census: line 4: a frequency must be whole hertz, in digits only\n",
-    }
+    expect_refusal("{pair}tx C 152.5\n", 4, "a frequency must be whole hertz, in digits only")
+  })
+}
 
+test "a file that can't be read gets no report" with scenarios {
+  with_tool(() => {
     expect run_command("x")
       == CommandResult { exit_code: 2, stderr: "census: \"x\": no such file or folder\n" }
   })

@@ -2,7 +2,7 @@
 import server/scenarios { CommandResult, run_command }
 import ../helpers { CrowdedSite, Slack, raised, site_of }
 import ../main { with_tool }
-import ./checks { expect_model_report }
+import ./checks { expect_model_report, expect_refusal }
 
 test "every line of the report is the model's" (crowded: CrowdedSite, slack: Slack, limit: u8)
     with scenarios {
@@ -102,9 +102,7 @@ test "a census checks the candidates' lines, and otherwise ignores them" with sc
     expect run_command("", input: "tx A 10000\ntx B 13000\nrx R 7000 7000\ntry C 7000 3000 3000\n")
       == CommandResult { stdout: expected }
 
-    expect run_command("", input: "tx A 100\ntry B 130 70\n") == CommandResult {
-      exit_code: 1,
-      stderr: "census: line 2: expected `try NAME HERTZ` or `try NAME HERTZ LOW HIGH`\n",
-    }
+    message = "expected `try NAME HERTZ` or `try NAME HERTZ LOW HIGH`"
+    expect_refusal("tx A 100\ntry B 130 70\n", 2, message)
   })
 }

@@ -5,35 +5,35 @@ import ../helpers { file_of, site_of, with_tries }
 import ../main { with_tool }
 import ../model_report { right_to_left_blocks }
 import ../site { Site }
-import ./checks { expect_model_ranking, expect_model_report, expect_refusal }
+import ./checks { expect_model_report, expect_refusal }
+
+const formula_message = "a transmitter's name can't have a space, or start like `+A`, `-A` or `2*A`"
 
 test "a transmitter can't be named like another's harmonic" with scenarios {
   // Both 170 Hz and 977 Hz would be put down to `2*A - B`.
   site = "tx A 100\ntx 2*A 1007\ntx B 30\nrx R 170 170\nrx S 977 977\n"
-  with_tool(() => {
-    refused = run_command("", input: site)
-    expect refused.stdout == "" and refused.exit_code == 1 and refused.stderr.contains("line 2:")
-  })
+  with_tool(() => expect_refusal(site, 2, formula_message))
 }
 
 test "a name can't start with a multiple that's too long for 64 bits" with scenarios {
-  with_tool(() => {
-    expect_refusal("tx D*Star 100\ntx 18446744073709551616*A 130\nrx R 130 130\n", 2, "`2*A`")
-  })
+  site = "tx D*Star 100\ntx 18446744073709551616*A 130\nrx R 130 130\n"
+  with_tool(() => expect_refusal(site, 2, formula_message))
 }
 
 test "an invisible character makes no second carrier, and hides no multiple" with scenarios {
   fire_line = "\u{feff}# A comment may have a zero-width space:\u{200b}\ntx Fire 154280000\n"
+  message = "the name has an invisible character, such as a zero-width space"
   with_tool(() => {
     twice = "{fire_line}tx Fire\u{200b} 154280000\nrx R 154280000 154280000\n"
-    expect_refusal(twice, 3, "invisible")
-    expect_refusal("tx A 100\ntx \u{200b}2*A 130\nrx R 130 130\n", 2, "invisible")
+    expect_refusal(twice, 3, message)
+    expect_refusal("tx A 100\ntx \u{200b}2*A 130\nrx R 130 130\n", 2, message)
   })
 }
 
 test "no-break spaces can't hide a passband in a receiver's name" with scenarios {
   watch = "rx Watch\u{a0}153212500\u{a0}153227500 156787500 156812500"
-  with_tool(() => expect_refusal("tx Fire 154280000\ntx Medic 155340000\n{watch}\n", 3, "space"))
+  message = "a receiver's name can't have a no-break or other Unicode space"
+  with_tool(() => expect_refusal("tx Fire 154280000\ntx Medic 155340000\n{watch}\n", 3, message))
 }
 
 // Fire, Medic and Power in Hebrew, and Police and 3 in Arabic.
@@ -131,7 +131,7 @@ fn site_named_with(affixes: [(Text, Text)]) -> Site {
 
 fn expect_model_reports(site: Site) {
   expect_model_report("--list 99", site, 99)
-  expect_model_ranking("--list 99", site, 99)
+  expect_model_report("--rank --list 99", site, 99)
 }
 
 test "a name is marked up to each end of the right-to-left blocks, and no further" with scenarios {

@@ -5,13 +5,11 @@ import ../helpers { CrowdedTrial, Slack, file_of, raised, receiver_of }
 import ../main { with_tool }
 import ../model
 import ../site { Site }
-import ./checks { expect_refusal }
+import ./checks { expect_refusal, hilltop }
 
 test "a receiver has one section for all of its passbands" with scenarios {
   site = """
-    tx Fire 154280000
-    tx Medic 155340000
-    tx Sheriff 156400000
+    {hilltop}
     rx Scan 153212500 153227500 157452500 157467500
     rx Watch 156787500 156812500 157087500 157112500
 
@@ -46,9 +44,7 @@ test "a receiver has one section for all of its passbands" with scenarios {
 
 test "a heading has the passbands as written, and --list limits the whole receiver" with scenarios {
   site = """
-    tx Fire 154280000
-    tx Medic 155340000
-    tx Sheriff 156400000
+    {hilltop}
     rx Scan 158512500 158527500 153212500 153227500 157452500 157467500
     rx Utility 152152500 152167500
 
@@ -115,9 +111,7 @@ test "every passband includes its edges, and a gap has no products" with scenari
 
 test "a receiver has one row for a candidate's hits in all of its passbands" with scenarios {
   site = """
-    tx Fire 154280000
-    tx Medic 155340000
-    tx Sheriff 156400000
+    {hilltop}
     rx Scan 153212500 153227500 159042500 159057500
     try Ch1 153750000
     try Ch2 151115000 151707500 151722500
@@ -221,18 +215,14 @@ test "the order of a receiver's passbands changes only its heading" (
 
 test "a wrong or unpaired edge, a second rx line or a second band to try is refused"
     with scenarios {
-  cases: List<(Text, Text, Text)> = [
-    ("", "tx A 100\nrx R 200 210 300\n", "line 2:"),
-    ("", "tx A 100\n# The second pair is the wrong way round.\nrx R 200 210 410 400\n", "line 3:"),
-    ("", "tx A 100\nrx R 200 210\nrx R 300 310\n", "line 3:"),
-    ("--rank", "tx A 100\ntry C 130 200 210 300 310\n", "line 2:"),
-  ]
-
+  unpaired = "the last edge has no partner, and each passband needs `LOW HIGH`"
+  reversed = "tx A 100\n# The second pair is the wrong way round.\nrx R 200 210 410 400\n"
+  malformed = "expected `try NAME HERTZ` or `try NAME HERTZ LOW HIGH`"
   with_tool(() => {
-    for (arguments, site, line) in cases {
-      refused = run_command(arguments, input: site)
-      expect refused.exit_code == 1 and refused.stdout == "" and refused.stderr.contains(line)
-    }
+    expect_refusal("tx A 100\nrx R 200 210 300\n", 2, unpaired)
+    expect_refusal(reversed, 3, "the low edge is above the high edge")
+    expect_refusal("tx A 100\nrx R 200 210\nrx R 300 310\n", 3, "the name is already in use")
+    expect_refusal("tx A 100\ntry C 130 200 210 300 310\n", 2, malformed)
   })
 }
 
@@ -245,8 +235,9 @@ test "digits in groups aren't taken for low passbands" with scenarios {
     ("tx A 100\nrx Edges 200 200 301 399 500 600\nrx Gap 101 199 201 299\n", 2),
   ]
 
+  message = "digits can't be in groups, so a high edge here must be at least 1,000 Hz"
   with_tool(() => {
-    for (site, line_number) in cases { expect_refusal(site, line_number, "can't be in groups") }
+    for (site, line_number) in cases { expect_refusal(site, line_number, message) }
   })
 }
 

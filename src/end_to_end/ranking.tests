@@ -2,18 +2,17 @@
 import server/scenarios { CommandResult, run_command, write_file }
 import ../helpers { CrowdedTrial, Slack, raised, site_of, with_tries }
 import ../main { with_tool }
-import ./checks { expect_model_ranking }
+import ./checks { expect_model_report, expect_refusal, hilltop }
 
 test "every line of the ranking is the model's" (trial: CrowdedTrial, slack: Slack, limit: u8)
     with scenarios {
-  with_tool(() => expect_model_ranking("-l {limit} -t 3", raised(trial.site(), slack), limit))
+  site = raised(trial.site(), slack)
+  with_tool(() => expect_model_report("--rank -l {limit} -t 3", site, limit))
 }
 
 test "--rank gives a table of the candidates, and then each one's new hits" with scenarios {
   site = """
-    tx Fire 154280000
-    tx Medic 155340000
-    tx Sheriff 156400000
+    {hilltop}
     rx Utility 153212500 153227500
     rx Marine 156787500 156812500
     try Ch1 153750000
@@ -158,14 +157,14 @@ test "candidates need no transmitters or receivers, and --list 0 leaves the hits
 
 test "a ranking has commas in its counts, and lists ten hits by default" with scenarios {
   site = site_of(List.filled_by(5, index => 1000 + index), [(900, 1100), (1, 9)])
-  with_tool(() => expect_model_ranking("", with_tries(site, [(1005, (1, 3100)), (77, none)]), 10))
+  with_tool(
+    () => expect_model_report("--rank", with_tries(site, [(1005, (1, 3100)), (77, none)]), 10)
+  )
 }
 
 test "a site with a wrong line or no candidate gets no ranking" with scenarios {
   with_tool(() => {
-    expect run_command("--rank", input: "try A 100\ntx B 130\nrx A 70 70\n")
-      == CommandResult { exit_code: 1, stderr: "census: line 3: the name is already in use\n" }
-
+    expect_refusal("try A 100\ntx B 130\nrx A 70 70\n", 3, "the name is already in use")
     for site in ["tx A 100\nrx R 70 70\n", "# try A 100\n", ""] {
       expect run_command("--rank", input: site) == CommandResult {
         exit_code: 1,
