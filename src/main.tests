@@ -2,7 +2,7 @@
 // machine. The tests in end_to_end/ run it in the same way, and check what it says of a site.
 import sim
 import tasks
-import server/scenarios { CommandResult, run_command, start_command }
+import server/scenarios { CommandResult, run_command, start_command, write_file }
 import ./end_to_end/checks { expect_refusal }
 import ./helpers { file_of, site_of, with_tries }
 
@@ -34,14 +34,39 @@ test "the site comes from a file or from standard input" with scenarios {
   })
 }
 
+test "a file may have a byte-order mark, tabs, comments, CR LF and no last line end"
+    with scenarios {
+  wide = "\u{6d88}\u{9632}"
+  site = "\u{feff}# Hilltop\r\ntx\t{wide} 154280000#east mast\r\n\r\n"
+    + "  tx D*Star 155340000\r\nrx D*Star 153212500 153227500"
+  expected = """
+    Examined 56 products of 2 transmitters, up to order 7.
+
+    Receiver D*Star, 153,212,500 to 153,227,500 Hz: 1 product
+      order        1  2  3  4  5  6  7  total
+      products     0  0  1  0  0  0  0      1
+      with {wide}    0  0  1  0  0  0  0      1
+      with D*Star  0  0  1  0  0  0  0      1
+
+      order 3  153,220,000 Hz  2*{wide} - D*Star
+
+    """
+  with_tool(() => {
+    write_file("site.txt", site)
+    expect run_command("site.txt") == CommandResult { stdout: expected }
+  })
+}
+
 test "the number of tasks doesn't change the report, and can't be 0" with scenarios {
   with_tool(() => {
     for count in [1, 3, 1000] {
       expect run_command("--tasks {count} pair") == CommandResult { stdout: pair_report }
     }
 
-    refused = run_command("--tasks 0 pair")
-    expect refused.exit_code == 2 and refused.stdout == "" and refused.stderr.contains("--tasks")
+    for arguments in ["--tasks 0 pair", "--tasks 0"] {
+      refused = run_command(arguments, input: "tx A 100\n")
+      expect refused.exit_code == 2 and refused.stdout == "" and refused.stderr.contains("--tasks")
+    }
   })
 }
 

@@ -115,6 +115,29 @@ test "a high edge is at least 1,000 Hz, unless it's a receiver's only one" {
   for (line, problem) in cases { expect problem_with(line) == problem }
 }
 
+test "of two mistakes on a line, the same one is always reported" {
+  cases: List<(Text, Problem?)> = [
+    ("tx \u{200b}\r B", :stray_break),
+    ("tx \u{200b} 1 2", :unknown_line),
+    ("tx \u{1b}\u{a0}\u{200b} 1", :invisible_name),
+    ("tx -\u{a0}\u{1b} 1", :unprintable_name),
+    ("rx \u{a0}\u{1b} 1 2", :unprintable_name),
+    ("tx -B 0", :formula_name),
+    ("tx A 0", :repeated_name),
+    ("rx R 2 1", :repeated_name),
+    ("rx S 9223372036854775808 2k", :too_high),
+    ("rx S 1 2k 3", :not_hertz),
+    ("rx S 2 1 3", :reversed_band),
+    ("rx S 1 2 3k", :unpaired_edge),
+    ("rx S 1 2 4 3 5", :unpaired_edge),
+    ("rx S 1 2 4 3 5 6k", :reversed_band),
+    ("try R 0", :repeated_name),
+    ("try C 0 3 2", :zero_carrier),
+  ]
+
+  for (line, problem) in cases { expect problem_with(line) == problem }
+}
+
 test "a candidate shares its name with nothing, and the later line is the wrong one" {
   candidate = each("try X 1", "try X 1 2000 3000")
   other = each("tx X 4", "rx X 5 6", "try X 7", "try X 7 8000 9000")

@@ -36,6 +36,10 @@ test "no-break spaces can't hide a passband in a receiver's name" with scenarios
   with_tool(() => expect_refusal("tx Fire 154280000\ntx Medic 155340000\n{watch}\n", 3, message))
 }
 
+test "a space in a candidate's name gets a transmitter's message" with scenarios {
+  with_tool(() => expect_refusal("tx A 100\ntry New\u{a0}Mast 130\n", 2, formula_message))
+}
+
 // Fire, Medic and Power in Hebrew, and Police and 3 in Arabic.
 const fire = "\u{5d0}\u{5e9}"
 const medic = "\u{5de}\u{5d3}\u{5d0}"
@@ -111,6 +115,26 @@ test "a ranking has a mark on each side of a right-to-left name" with scenarios 
     """
   with_tool(() => {
     expect run_command("--rank --list 2", input: site) == CommandResult { stdout: marked(expected) }
+  })
+}
+
+test "a right-to-left name that only shows as starting with a multiple is accepted" with scenarios {
+  name = "\u{5d0}*2"
+  site = "tx {name} 5000\nrx R 5000 10000\n"
+  expected = """
+    Examined 7 products of 1 transmitter, up to order 7.
+
+    Receiver R, 5,000 to 10,000 Hz: 2 products
+      order     1  2  3  4  5  6  7  total
+      products  1  1  0  0  0  0  0      2
+      with |{name}|  1  1  0  0  0  0  0      2
+
+      order 1   5,000 Hz  |{name}|
+      order 2  10,000 Hz  2*|{name}|
+
+    """
+  with_tool(() => {
+    expect run_command("", input: site) == CommandResult { stdout: marked(expected) }
   })
 }
 

@@ -184,6 +184,55 @@ test "a product in two passbands of one receiver is one product, and one hit" wi
   })
 }
 
+test "two carriers on one frequency each count once in passbands that share an edge"
+    with scenarios {
+  site = "tx A 1000\ntx B 1000\nrx R 1000 1500 0 1000 1000 1500\n"
+  expected = """
+    Examined 56 products of 2 transmitters, up to order 7.
+
+    Receiver R, 1,000 to 1,500 Hz and 0 to 1,000 Hz and 1,000 to 1,500 Hz: 8 products
+      order     1  2  3  4  5  6  7  total
+      products  2  0  2  0  2  0  2      8
+      with A    1  0  2  0  2  0  2      7
+      with B    1  0  2  0  2  0  2      7
+
+      order 1  1,000 Hz  A
+      order 1  1,000 Hz  B
+      order 3  1,000 Hz  2*A - B
+      order 3  1,000 Hz  2*B - A
+      and 4 more
+
+    """
+  with_tool(() => {
+    expect run_command("-l 4 -t 1000", input: site) == CommandResult { stdout: expected }
+  })
+}
+
+test "passbands may be at the highest frequencies, and far apart" with scenarios {
+  site = """
+    tx Top 1317624576693539401
+    tx Next 1317624576693539400
+    rx R 9223372036854775806 9223372036854775807 1000 1000
+
+    """
+  expected = """
+    Examined 56 products of 2 transmitters, up to order 7.
+
+    Receiver R, 9,223,372,036,854,775,806 to 9,223,372,036,854,775,807 Hz and 1,000 to 1,000 Hz: 2 products
+      order      1  2  3  4  5  6  7  total
+      products   0  0  0  0  0  0  2      2
+      with Top   0  0  0  0  0  0  2      2
+      with Next  0  0  0  0  0  0  1      1
+
+      order 7  9,223,372,036,854,775,806 Hz  6*Top + Next
+      order 7  9,223,372,036,854,775,807 Hz  7*Top
+
+    """
+  with_tool(() => {
+    expect run_command("", input: site) == CommandResult { stdout: expected }
+  })
+}
+
 // Returns the lines that a run prints, without the passbands in the receivers' headings.
 fn output_without_bands(arguments: Str, site: Site) -> List<Text> {
   result = run_command(arguments, input: file_of(site))
@@ -238,6 +287,12 @@ test "digits in groups aren't taken for low passbands" with scenarios {
   message = "digits can't be in groups, so a high edge here must be at least 1,000 Hz"
   with_tool(() => {
     for (site, line_number) in cases { expect_refusal(site, line_number, message) }
+  })
+}
+
+test "a reversed passband is reported ahead of an earlier one that's too low" with scenarios {
+  with_tool(() => {
+    expect_refusal("tx A 100\nrx R 1 2 4000 3000\n", 2, "the low edge is above the high edge")
   })
 }
 

@@ -133,6 +133,47 @@ test "a product in two receivers is two hits" with scenarios {
   })
 }
 
+test "repeaters that share a band each get the site's own products in it" with scenarios {
+  site = """
+    tx Fire 154280000
+    tx Medic 155340000
+    rx Utility 153212500 153227500
+    try Ch1 153750000 156387500 156412500
+    try Ch2 151115000 156387500 156412500
+    try Ch3 151115000
+
+    """
+  expected = """
+    Ranked 3 candidates for a site of 2 transmitters, up to order 7.
+
+      rank  candidate  1  2  3  4  5  6  7  total
+         1  Ch3        0  0  0  0  0  0  0      0
+         2  Ch2        0  0  1  0  0  0  0      1
+         3  Ch1        0  0  2  0  1  0  0      3
+
+    Candidate Ch3, 151,115,000 Hz: 0 new hits
+
+    Candidate Ch2, 151,115,000 Hz, receiving 156,387,500 to 156,412,500 Hz: 1 new hit
+      order   1  2  3  4  5  6  7  total
+      in Ch2  0  0  1  0  0  0  0      1
+
+      order 3  156,400,000 Hz  in Ch2  2*Medic - Fire
+
+    Candidate Ch1, 153,750,000 Hz, receiving 156,387,500 to 156,412,500 Hz: 3 new hits
+      order       1  2  3  4  5  6  7  total
+      in Utility  0  0  1  0  0  0  0      1
+      in Ch1      0  0  1  0  1  0  0      2
+
+      order 3  153,220,000 Hz  in Utility  2*Ch1 - Fire
+      order 3  156,400,000 Hz  in Ch1      2*Medic - Fire
+      order 5  156,400,000 Hz  in Ch1      2*Fire + Medic - 2*Ch1
+
+    """
+  with_tool(() => {
+    expect run_command("--rank --list 3", input: site) == CommandResult { stdout: expected }
+  })
+}
+
 test "candidates need no transmitters or receivers, and --list 0 leaves the hits out"
     with scenarios {
   site = "try Bad 1000 2000 3000\ntry Good 1000 2001 2999\n"
