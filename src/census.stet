@@ -3,10 +3,10 @@
 import cores
 import tasks
 import server/mailbox
-import ./exact { is_exact, is_exact_from }
+import ./exact { counts_just, is_exact }
 import ./ledger { Counted, Dealt, Ledger, count }
 import ./product { Order }
-import ./site { Site }
+import ./scope { Scope }
 import ./tally { Tally }
 import ./walk { Survey }
 
@@ -27,18 +27,12 @@ pub data Interrupted {}
 shared port Tallier = mailbox.Mailbox<Counted?, Dealt?>
 
 // Each receiver's shortlist keeps up to `list_limit` products.
-pub fn take_census(site: Site, list_limit: Int, plan: Plan) -> Tally {
+pub fn take_census(scope: Scope, list_limit: Int, plan: Plan) -> Tally {
   // Whatever the plan is, and in whatever order the tasks run.
-  claim if succeeds { is_exact(site, result) }
+  claim if succeeds { counts_just(scope.site, result, steps => scope.has(steps)) }
+  claim if succeeds and scope.is_whole() { is_exact(scope.site, result) }
 
-  take_watched_census(Survey.new(site, list_limit), plan, _ => {})
-}
-
-// Counts only the products that have a carrier from `first_new` on, which takes less time.
-pub fn take_census_from(site: Site, first_new: Size, list_limit: Int, plan: Plan) -> Tally {
-  claim if succeeds { is_exact_from(site, first_new, result) }
-
-  take_watched_census(Survey.new(site, list_limit, first_new), plan, _ => {})
+  take_watched_census(Survey.new(scope, list_limit), plan, _ => {})
 }
 
 // The tallying task shows `watch` its total each time that it has added a share.

@@ -1,5 +1,6 @@
 import ./helpers { CrowdedSite, as_census, site_of }
 import ./model { Vector }
+import ./site { Site }
 
 type FewTasks = Int where 1 <= it <= 9
 type Shallow = Int where 1 <= it <= 4
@@ -10,23 +11,25 @@ test "any number of tasks and any split give the model's counts" (
   split_depth: Shallow,
 ) {
   site = crowded.site()
-  expect as_census(take_census(site, 9, Plan { task_count, split_depth })) == model.census(site, 9)
+  expect as_census(take_census(Scope.whole(site), 9, Plan { task_count, split_depth }))
+    == model.census(site, 9)
 }
 
-test "a census of the new carriers has the products that they take part in, and no others" (
+test "a census of the last carriers has the products that they take part in, and no others" (
   crowded: CrowdedSite,
   task_count: FewTasks,
   split_depth: Order,
   pick: u8,
 ) {
   site = crowded.site()
-  first_new = pick % (site.transmitters.size + 1)
-  found = as_census(take_census_from(site, first_new, 2000, Plan { task_count, split_depth }))
+  from_carrier = pick % (site.transmitters.size + 1)
+  scope = Scope { site: Frozen.of(site), from_carrier }
+  found = as_census(take_census(scope, 2000, Plan { task_count, split_depth }))
   expect found.examined
-    == model.all_products(site.transmitters.size).size - model.all_products(first_new).size
+    == model.all_products(site.transmitters.size).size - model.all_products(from_carrier).size
 
   for receiver, findings in model.census(site, 2000).receivers {
-    expected = findings.listed.filter(((vector, _)) => vector[first_new..].any(n => n != 0))
+    expected = findings.listed.filter(((vector, _)) => vector[from_carrier..].any(n => n != 0))
     expect found.receivers[receiver].listed == expected
     expect found.receivers[receiver].by_order.sum() == expected.size
   }
@@ -52,7 +55,7 @@ test "products of five to seven different carriers are counted and listed as in 
   }
 
   for plan in [Plan { task_count: 4 }, Plan { task_count: 3, split_depth: 3 }] {
-    expect as_census(take_census(site, 100_000, plan)) == expected
+    expect as_census(take_census(Scope.whole(site), 100_000, plan)) == expected
   }
 }
 
@@ -60,13 +63,13 @@ test "products of five to seven different carriers are counted and listed as in 
 fn busy_site() -> Site { site_of([3, 5, 8], [(0, 8), (8, 20), (0, 56)]) }
 
 test "there may be far more tasks than shares" {
-  tally = take_census(busy_site(), 9, Plan { task_count: Int.max_value() })
+  tally = take_census(Scope.whole(busy_site()), 9, Plan { task_count: Int.max_value() })
   expect as_census(tally) == model.census(busy_site(), 9)
 }
 
 test "the counts don't depend on the order in which tasks run" {
   plan = Plan { task_count: each(2, 5), split_depth: each(1, 2, 3) }
-  tally = simulate(() => take_census(busy_site(), 9, plan))
+  tally = simulate(() => take_census(Scope.whole(busy_site()), 9, plan))
   expect as_census(tally) == model.census(busy_site(), 9)
 }
 
@@ -75,7 +78,7 @@ test "a census that's canceled partway fails, and gives no partial counts" {
   last_share = each(1..=9)
   stop = tasks.Notify.new()
   expect tasks.cancel_on_wake(stop, () => {
-    take_watched_census(Survey.new(busy_site(), 9), Plan { task_count: 3 }, _ => {
+    take_watched_census(Survey.new(Scope.whole(busy_site()), 9), Plan { task_count: 3 }, _ => {
       shares_tallied += 1
       if shares_tallied == last_share { stop.wake_all() }
     })
@@ -101,7 +104,7 @@ fn LatestTotal.has_no_repeats(self) -> Bool {
 fn open_site() -> Site { site_of([1, 15, 225], [(0, 7 * 225)]) }
 
 fn take_census_in_view(plan: Plan) -> Tally {
-  take_watched_census(Survey.new(open_site(), 1000), plan, total => {
+  take_watched_census(Survey.new(Scope.whole(open_site()), 1000), plan, total => {
     Watched.show(as_census(total).receivers)
     _ = tasks.sleep(1ms)  // This lets calls queue up, and a deadline come, partway through.
   })

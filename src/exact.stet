@@ -1,5 +1,5 @@
 // Says what a site's tally has to hold, for other modules' claims. None of this is built.
-import ./product { Step, has_new_carrier, is_product, sum_of }
+import ./product { Step, is_product, sum_of }
 import ./site { Passband, Receiver, Site }
 import ./tally { Tally }
 
@@ -25,11 +25,6 @@ pub spec fn lands(site: Site, steps: [Step], receiver: Int) -> Bool {
   hears(site, receiver, sum_of(steps, carriers_of(site)))
 }
 
-// Says whether the product lands, and is new because it has a carrier from `first_new` on.
-pub spec fn newly_lands(site: Site, first_new: Int, steps: [Step], receiver: Int) -> Bool {
-  has_new_carrier(steps, first_new) and lands(site, steps, receiver)
-}
-
 // Says whether the tally has the right shape for the site, and lists products at their true sums.
 pub spec fn fits(site: Site, tally: Tally) -> Bool {
   tally.receivers.size == site.receivers.size and every landings in tally.receivers {
@@ -38,7 +33,8 @@ pub spec fn fits(site: Site, tally: Tally) -> Bool {
   }
 }
 
-// Says whether each receiver has every product that lands in it exactly once, and nothing else.
+// The rule of SPEC.md, which a report relies on. Each receiver has every product that lands in it
+// exactly once, and nothing else.
 pub spec fn is_exact(site: Site, tally: Tally) -> Bool {
   fits(site, tally) and every receiver: Size, steps: List<Step> {
     tally.times_counted(receiver, steps)
@@ -46,12 +42,11 @@ pub spec fn is_exact(site: Site, tally: Tally) -> Bool {
   }
 }
 
-// The same, for just the products that have a carrier from `first_new` on.
-pub spec fn is_exact_from(site: Site, first_new: Int, tally: Tally) -> Bool {
+// Says whether the tally is right for a part of the work, such as one share. Each receiver has
+// every chosen product that lands in it exactly once, and nothing else.
+pub spec fn counts_just(site: Site, tally: Tally, is_chosen: fn(List<Step>) -> Bool) -> Bool {
   fits(site, tally) and every receiver: Size, steps: List<Step> {
-    tally.times_counted(receiver, steps) == Int(
-      is_product(steps, site.transmitters.size) and newly_lands(site, first_new, steps, receiver)
-    )
+    tally.times_counted(receiver, steps) == Int(is_chosen(steps) and lands(site, steps, receiver))
   }
 }
 

@@ -4,7 +4,7 @@ import ./exact {
   a_reordered_site_hears_the_same, carriers_of, is_exact, is_in_any_band, is_in_band, is_reordered,
 }
 import ./harm { Harm }
-import ./product { Step, has_new_carrier, involves, is_product, sum_of }
+import ./product { Step, involves, is_product, reaches, sum_of }
 import ./site { Candidate, Receiver, Site, Transmitter }
 import ./tally { Tally }
 
@@ -40,11 +40,11 @@ pub spec fn is_built(site: Site, candidate: Candidate, built: Site) -> Bool {
 
 // With one more carrier, a product either has that carrier, or was a product before at the same
 // sum.
-pub proof fn a_product_is_new_or_old(steps: [Int], carriers: [Int], added: Int) {
+pub proof fn adding_a_carrier_keeps_the_other_products(steps: [Int], carriers: [Int], added: Int) {
   claim is_product(steps, carriers.size)
     == (is_product(steps, carriers.size + 1) and not involves(steps, carriers.size))
   claim if is_product(steps, carriers.size + 1) {
-    involves(steps, carriers.size) == has_new_carrier(steps, carriers.size)
+    involves(steps, carriers.size) == reaches(steps, carriers.size)
   }
 
   claim if is_product(steps, carriers.size) {
@@ -66,7 +66,7 @@ pub proof fn new_hits_are_what_the_census_gains(
   claim after.times_counted(receiver, steps)
     == before.times_counted(receiver, steps) + harm.times_counted(receiver, steps)
 
-  a_product_is_new_or_old(steps, carriers_of(site), harm.candidate.hertz)
+  adding_a_carrier_keeps_the_other_products(steps, carriers_of(site), harm.candidate.hertz)
   prove carriers_of(built) == carriers_of(site) + [harm.candidate.hertz]
 }
 

@@ -1,7 +1,8 @@
 // Keeps track of which shares have been tallied, so that the total is exact in whatever order their
 // counts arrive.
-import ./exact { fits, is_exact_from, newly_lands }
+import ./exact { counts_just, fits, lands }
 import ./product { Order, Step, descends, is_product }
+import ./scope { Scope }
 import ./site { Site }
 import ./split { Share, split }
 import ./tally { Tally }
@@ -11,49 +12,43 @@ import ./walk { Survey }
 pub data Dealt { position: Size, share: Share }
 
 // A share's counts. A proof can't follow a value from one task to another, so this says which
-// site, new carriers and share they're of, and the ledger checks that those are its own.
-pub type Counted { site: Frozen<Site>, first_new: Size, dealt: Dealt, tally: Tally }
-  claim fits(@site, @tally)
-  claim every receiver: Size, steps: List<Step> {
-    @tally.times_counted(receiver, steps)
-      == Int(has(@dealt.share, steps, @site) and newly_lands(@site, @first_new, steps, receiver))
-  }
+// scope and share they're of, and the ledger checks that those are its own.
+pub type Counted { scope: Scope, dealt: Dealt, tally: Tally }
+  claim counts_just(
+    @scope.site,
+    @tally,
+    steps => @scope.has(steps) and has(@dealt.share, steps, @scope.site),
+  )
 
 spec fn has(share: Share, steps: [Step], site: Site) -> Bool {
   descends(steps, share.stem, share.top_order, site.transmitters.size)
 }
 
 pub fn count(survey: Survey, dealt: Dealt) -> Counted {
-  Counted {
-    site: survey.site,
-    first_new: survey.first_new,
-    dealt,
-    tally: survey.count_share(dealt.share),
-  }
+  Counted { scope: survey.scope, dealt, tally: survey.count_share(dealt.share) }
 }
 
 data Entry { share: Share, is_tallied: Bool }
 
 pub type Ledger {
-  pub readonly site: Frozen<Site>,
-  pub readonly first_new: Size,
+  pub readonly scope: Scope,
   pub readonly total: Tally,
   entries: List<Entry>,
   dealt_count: Size,
 }
-  claim fits(@site, @total)
+  claim fits(@scope.site, @total)
 
   // Each product is in exactly one share.
   claim every steps: List<Step> {
-    @entries.count(entry => has(entry.share, steps, @site))
-      == Int(is_product(steps, @site.transmitters.size))
+    @entries.count(entry => has(entry.share, steps, @scope.site))
+      == Int(is_product(steps, @scope.site.transmitters.size))
   }
 
   // The total has just the counts of the shares that have been tallied.
   claim every receiver: Size, steps: List<Step> {
     @total.times_counted(receiver, steps)
-      == if newly_lands(@site, @first_new, steps, receiver) {
-        @entries.count(entry => entry.is_tallied and has(entry.share, steps, @site))
+      == if @scope.has(steps) and lands(@scope.site, steps, receiver) {
+        @entries.count(entry => entry.is_tallied and has(entry.share, steps, @scope.site))
       } else {
         0
       }
@@ -63,12 +58,11 @@ pub type Ledger {
   claim every receiver: Size, steps: List<Step> { @total.times_counted(receiver, steps) <= 1 }
 
 pub fn Ledger.new(survey: Survey, split_depth: Order) -> Ledger {
-  claim result.site == survey.site and result.first_new == survey.first_new
+  claim result.scope == survey.scope
 
-  shares = split(survey.site.transmitters.size, split_depth)
+  shares = split(survey.scope.site.transmitters.size, split_depth)
   Ledger {
-    site: survey.site,
-    first_new: survey.first_new,
+    scope: survey.scope,
     total: survey.empty_tally(),
     entries: shares.map(share => Entry { share, is_tallied: false }),
     dealt_count: 0,
@@ -86,10 +80,10 @@ pub fn Ledger.deal(edit self) -> Dealt? {
 }
 
 pub fn Ledger.enter(edit self, counted: Counted) {
-  require counted.site == @site, counted.first_new == @first_new
+  require counted.scope == @scope
   require counted.dealt.share == @entries[counted.dealt.position].share
   require not @entries[counted.dealt.position].is_tallied
-  claim @site == old @site and @first_new == old @first_new
+  claim @scope == old @scope
   claim @entries == (old @entries).with_item_at(counted.dealt.position, Entry {
     share: counted.dealt.share,
     is_tallied: true,
@@ -102,7 +96,9 @@ pub fn Ledger.enter(edit self, counted: Counted) {
 // Returns the total, or none if a share is missing from it.
 pub fn Ledger.close(take self) -> Tally? {
   claim (result is none) == (old self).entries.any(entry => not entry.is_tallied)
-  claim if result is some(total) { is_exact_from((old self).site, (old self).first_new, total) }
+  claim if result is some(total) {
+    counts_just((old self).scope.site, total, steps => (old self).scope.has(steps))
+  }
 
   if @entries.all(entry => entry.is_tallied) { @total } else { none }
 }

@@ -11,7 +11,7 @@ fn count_all(edit ledger: Ledger, survey: Survey) -> List<Counted> {
 }
 
 test "counts may arrive in any order, and there's no total until the last" (crowded: CrowdedSite) {
-  survey = Survey.new(crowded.site(), 9)
+  survey = Survey.new(Scope.whole(crowded.site()), 9)
   var ledger = Ledger.new(survey, 2)
   var waiting = count_all(edit ledger, survey)
   while not waiting.is_empty() {
@@ -22,7 +22,7 @@ test "counts may arrive in any order, and there's no total until the last" (crow
   expect as_census(try ledger.close()) == model.census(crowded.site(), 9)
 }
 
-fn pair_survey() -> Survey { Survey.new(site_of([3, 5], [(0, 35)]), 9) }
+fn pair_survey() -> Survey { Survey.new(Scope.whole(site_of([3, 5], [(0, 35)])), 9) }
 
 // Says whether a new ledger for the pair takes these counts without a panic.
 fn accepts(counts: [Counted]) -> Bool {
@@ -52,10 +52,11 @@ test "no share is tallied twice" {
 test "the counts of another site or another split aren't tallied" {
   other_site = each(site_of([3, 6], [(0, 35)]), site_of([3, 5], [(0, 34)]))
   expect accepts(counts_for(pair_survey(), 2)[..1])
-  expect not accepts(counts_for(Survey.new(other_site, 9), 2)[..1])
+  expect not accepts(counts_for(Survey.new(Scope.whole(other_site), 9), 2)[..1])
   expect not accepts(counts_for(pair_survey(), 1)[..1])
 }
 
-test "the counts of only the new products aren't tallied in a whole census" {
-  expect not accepts(counts_for(Survey.new(pair_survey().site, 9, first_new: 1), 2)[..1])
+test "the counts of only a candidate's products aren't tallied in a whole census" {
+  scope = Scope { ..pair_survey().scope, from_carrier: 1 }
+  expect not accepts(counts_for(Survey.new(scope, 9), 2)[..1])
 }

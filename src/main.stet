@@ -9,6 +9,7 @@ import system
 import ./census { Plan, TaskCount, take_census }
 import ./ranking { rank }
 import ./report { ranking_report, report }
+import ./scope { Scope }
 import ./site { Site, parse_site }
 import ./trial { try_candidates }
 
@@ -81,8 +82,9 @@ fn run(options: Options) {
     harms = try_candidates(site, options.list, plan) catch _ { fail Failure.interrupted }
     ranking_report(site, rank(harms))
   } else {
-    tally = take_census(site, options.list, plan) catch _ { fail Failure.interrupted }
-    report(site, tally)
+    scope = Scope.whole(site)
+    tally = take_census(scope, options.list, plan) catch _ { fail Failure.interrupted }
+    report(scope.site, tally)
   }
 
   io.with_stdout(add => add(output)) catch e {

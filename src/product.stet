@@ -15,6 +15,8 @@ pub type Step = Size
 
 pub fn carrier_of(step: Step) -> Size { step / 2 }
 
+pub fn first_step_of(carrier: Size) -> Int { 2 * carrier }
+
 pub fn adds(step: Step) -> Bool { step % 2 == 0 }
 
 pub fn opposite(step: Step) -> Int {
@@ -57,9 +59,9 @@ pub spec fn involves(steps: [Int], carrier: Int) -> Bool {
   any step in steps { step / 2 == carrier }
 }
 
-// Says whether the product has a carrier from `first_new` on. Its last step has its last carrier.
-pub spec fn has_new_carrier(steps: [Int], first_new: Int) -> Bool {
-  steps.size > 0 and steps[steps.size - 1] / 2 >= first_new
+// Says whether the product has that carrier or a later one. Its last step has its last carrier.
+pub spec fn reaches(steps: [Int], carrier: Int) -> Bool {
+  steps.size > 0 and steps[steps.size - 1] / 2 >= carrier
 }
 
 pub spec fn signed_hertz(step: Int, carriers: [Int]) -> Int {

@@ -1,10 +1,11 @@
 import ./census { Plan, take_census }
 import ./helpers { site_of }
 import ./model { Vector }
+import ./scope { Scope }
 import ./site { parse_site }
 
 fn report_on(site: Site, list_limit: Int) -> Text {
-  report(site, take_census(site, list_limit, Plan { task_count: 2 }))
+  report(site, take_census(Scope.whole(site), list_limit, Plan { task_count: 2 }))
 }
 
 test "a formula has what it adds and then what it subtracts, and the rest are counted" {

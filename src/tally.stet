@@ -93,7 +93,7 @@ fn Landings.absorb(edit self, other: Landings) {
 }
 
 pub data Tally {
-  examined: Int,  // This counts every product, wherever it fell.
+  examined: Int,  // This counts the products in the census's scope, whether or not they landed.
   receivers: List<Landings>,
 }
 

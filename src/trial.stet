@@ -3,11 +3,12 @@
 // A census of the site with each candidate would count the site's own products again every time.
 // So each candidate's census has only the products that it takes part in. The others are new hits
 // only in a repeater's receiver, and one more census finds those for all of the repeaters.
-import ./census { Plan, take_census, take_census_from }
+import ./census { Plan, take_census }
 import ./exact { carriers_of, is_in_band }
-import ./gain { a_product_is_new_or_old, is_built, is_exact_harm, is_new_hit }
+import ./gain { adding_a_carrier_keeps_the_other_products, is_built, is_exact_harm, is_new_hit }
 import ./harm { Harm }
 import ./product { Step, is_product, sum_of }
+import ./scope { Scope }
 import ./site { Candidate, Passband, Receiver, Site }
 import ./tally { Landings }
 
@@ -50,7 +51,8 @@ fn find_background(site: Site, list_limit: Int, plan: Plan) -> Background {
   if bands.is_empty() { return background }
 
   receivers = bands.map(band => Receiver { name: "", band })
-  tally = take_census(Site { transmitters: site.transmitters, receivers }, list_limit, plan)
+  scope = Scope.whole(Site { transmitters: site.transmitters, receivers })
+  tally = take_census(scope, list_limit, plan)
   for at, band in bands { background[band] = tally.receivers[at] }
   background
 }
@@ -67,10 +69,12 @@ fn try_candidate(
     result.candidate == candidate and is_exact_harm(site, result)
   }
 
-  built = site.with_candidate(candidate)
-  prove is_built(site, candidate, built)  // So it's the site whose census gain.stet compares with.
-  prove carriers_of(built) == carriers_of(site) + [candidate.hertz]
-  tally = take_census_from(built, site.transmitters.size, list_limit, plan)
+  scope = Scope.of_candidate(site, candidate)
+
+  // So it's the site whose census gain.stet compares with.
+  prove is_built(site, candidate, scope.site)
+  prove carriers_of(scope.site) == carriers_of(site) + [candidate.hertz]
+  tally = take_census(scope, list_limit, plan)
   var harm = Harm.new(candidate)
   for receiver, landings in tally.receivers {
     invariant every other: Size, steps: List<Step> {
@@ -86,7 +90,7 @@ fn try_candidate(
   prove every receiver: Size, steps: List<Step> {
     harm.times_counted(receiver, steps) == Int(is_new_hit(site, candidate, receiver, steps))
   } by {
-    a_product_is_new_or_old(steps, carriers_of(site), candidate.hertz)
+    adding_a_carrier_keeps_the_other_products(steps, carriers_of(site), candidate.hertz)
   }
 
   harm

@@ -35,9 +35,10 @@ test "any number of tasks and any split give the model's new hits" (
 test "a candidate's new hits are what the census gains when it's added" (trial: CrowdedTrial) {
   site = trial.site()
   plan = Plan { task_count: 2, split_depth: 1 }
-  before = take_census(site, 0, plan)
+  before = take_census(Scope.whole(site), 0, plan)
   for harm in try_candidates(site, 0, plan) {
-    for receiver, landings in take_census(model.built(site, harm.candidate), 0, plan).receivers {
+    after = take_census(Scope.whole(model.built(site, harm.candidate)), 0, plan)
+    for receiver, landings in after.receivers {
       had = before.receivers.get(receiver)?.by_order else [0; 7]
       gained = harm.by_receiver.get(receiver) else [0; 7]
       for index in 0..7 {

@@ -1,58 +1,50 @@
-// Enumerates the products in one share, and counts those that land in a receiver.
+// Enumerates the products of one share that are in the scope, and counts those that land in a
+// receiver.
 import ./band_index { BandIndex }
 import ./coverage { Stretch, catch_count, covers, other_positions_catch_nothing, stretches_of }
-import ./exact { carriers_of, fits, hears, newly_lands }
+import ./exact { carriers_of, counts_just, fits, hears, lands }
 import ./product {
-  Order, Step, carrier_of, descends, has_new_carrier, is_product, is_spelling, max_order,
-  may_follow, opposite, signed_hertz, step_hertz, sum_of,
+  Order, Step, carrier_of, descends, first_step_of, is_product, is_spelling, max_order, may_follow,
+  opposite, signed_hertz, step_hertz, sum_of,
 }
-import ./site { Site }
+import ./scope { Scope }
 import ./split { Share }
 import ./tally { Tally }
 
 // What every share's walk needs to know of the site.
 pub type Survey {
-  pub readonly site: Frozen<Site>,
-  // Only products with a carrier from this one on are counted, so 0 counts them all.
-  pub readonly first_new: Size,
+  pub readonly scope: Scope,
   carriers: List<Int>,
   step_hertz: List<Int>,
   stretches: List<Stretch>,
   index: BandIndex,
   list_limit: Int,
 }
-  claim @carriers == carriers_of(@site)
-  claim covers(@stretches, @site.receivers)
+  claim @carriers == carriers_of(@scope.site)
+  claim covers(@stretches, @scope.site.receivers)
   claim @index.bands == @stretches.map(stretch => stretch.band)
   claim @step_hertz.size == 2 * @carriers.size
   claim every step, hertz in @step_hertz { hertz == signed_hertz(step, @carriers) }
 
-pub fn Survey.new(site: Site, list_limit: Int, first_new: Size = 0) -> Survey {
-  claim result.site.value == site and result.first_new == first_new
+pub fn Survey.new(scope: Scope, list_limit: Int) -> Survey {
+  claim result.scope == scope
 
+  site = scope.site
   carriers: List<Int> = site.transmitters.map(transmitter => transmitter.hertz)
   highest_product = max_order * (carriers.max() else 0)
   stretches = stretches_of(site.receivers)
   index = BandIndex.new(stretches.map(stretch => stretch.band), highest_product)
-  Survey {
-    site: Frozen.of(site),
-    first_new,
-    step_hertz: step_hertz(carriers),
-    carriers,
-    stretches,
-    index,
-    list_limit,
-  }
+  Survey { scope, step_hertz: step_hertz(carriers), carriers, stretches, index, list_limit }
 }
 
 pub fn Survey.empty_tally(self) -> Tally {
-  claim fits(@site, result)
+  claim fits(@scope.site, result)
   claim every landings in result.receivers { landings.recorded.size == 0 }
 
-  Tally.new(@carriers.size, @site.receivers.size, @list_limit)
+  Tally.new(@carriers.size, @scope.site.receivers.size, @list_limit)
 }
 
-// Says whether `after` differs from `before` by one count of each chosen product that's new, in
+// Says whether `after` differs from `before` by one count of each chosen product of the scope, in
 // each receiver that it lands in.
 spec fn Survey.has_counted(
   self,
@@ -60,10 +52,10 @@ spec fn Survey.has_counted(
   after: Tally,
   is_chosen: fn(List<Step>) -> Bool,
 ) -> Bool {
-  fits(@site, after) and every receiver: Size, steps: List<Step> {
+  fits(@scope.site, after) and every receiver: Size, steps: List<Step> {
     after.times_counted(receiver, steps)
       == before.times_counted(receiver, steps)
-        + Int(is_chosen(steps) and newly_lands(@site, @first_new, steps, receiver))
+        + Int(is_chosen(steps) and @scope.has(steps) and lands(@scope.site, steps, receiver))
   }
 }
 
@@ -73,15 +65,12 @@ spec fn is_child(steps: [Step], parent: [Step], carrier_count: Int) -> Bool {
 
 pub fn Survey.count_share(self, share: Share) -> Tally {
   require is_spelling(share.stem, @carriers.size)
-  claim fits(@site, result)
 
-  // A receiver counts each of the share's new products that lands in it once, and nothing else.
-  claim every receiver: Size, steps: List<Step> {
-    result.times_counted(receiver, steps) == Int(
-      descends(steps, share.stem, share.top_order, @carriers.size)
-        and newly_lands(@site, @first_new, steps, receiver)
-    )
-  }
+  // A receiver counts each product that's in the scope and the share once if it lands there, and
+  // nothing else.
+  claim counts_just(@scope.site, result, steps => {
+    @scope.has(steps) and descends(steps, share.stem, share.top_order, @carriers.size)
+  })
 
   // Whatever the passbands are, nothing is counted twice, and nothing is counted at zero.
   claim every receiver: Size, steps: List<Step> {
@@ -93,9 +82,9 @@ pub fn Survey.count_share(self, share: Share) -> Tally {
   tally
 }
 
-// Counts `product`, whose steps add up to `sum`, and its descendants up to `top_order`. This
-// and walk_leaves are inline, since a call can cost more than the few leaves that have a new
-// carrier.
+// Walks `product`, whose steps add up to `sum`, and its descendants up to `top_order`, and counts
+// those that are in the scope. This and walk_leaves are inline, since a call can cost more than the
+// few leaves that are in a candidate's scope.
 inline fn Survey.walk(
   self,
   edit product: List<Step>,
@@ -104,11 +93,11 @@ inline fn Survey.walk(
   edit tally: Tally,
 ) {
   proved require is_product(product, @carriers.size), product.size <= top_order
-  proved require sum == sum_of(product, @carriers), fits(@site, tally)
+  proved require sum == sum_of(product, @carriers), fits(@scope.site, tally)
   claim product == old product
   claim @has_counted(old tally, tally, steps => descends(steps, product, top_order, @carriers.size))
 
-  if carrier_of(product[product.size - 1]) >= @first_new {
+  if carrier_of(product[product.size - 1]) >= @scope.from_carrier {
     tally.examined += 1
     @record(product, sum, edit tally)
   }
@@ -118,7 +107,7 @@ inline fn Survey.walk(
   @walk_branches(edit product, sum, top_order, edit tally)
 }
 
-// Counts the descendants of `product`, and not the product itself.
+// The same for just the descendants. One may be in the scope though `product` isn't.
 fn Survey.walk_branches(
   self,
   edit product: List<Step>,
@@ -127,7 +116,7 @@ fn Survey.walk_branches(
   edit tally: Tally,
 ) {
   proved require is_product(product, @carriers.size), product.size < top_order
-  proved require sum == sum_of(product, @carriers), fits(@site, tally)
+  proved require sum == sum_of(product, @carriers), fits(@scope.site, tally)
   claim product == old product
   claim @has_counted(
     old tally,
@@ -153,18 +142,21 @@ fn Survey.walk_branches(
   }
 }
 
-// Counts the children of `product`. Most products are counted here, and few of them are near any
-// band, so only those few are spelled out.
+// Counts the children of `product` that are in the scope. Most products are counted here, and few
+// of them are near any band, so only those few are spelled out.
 inline fn Survey.walk_leaves(self, edit product: List<Step>, sum: Int, edit tally: Tally) {
   proved require is_product(product, @carriers.size), product.size < 7
-  proved require sum == sum_of(product, @carriers), fits(@site, tally)
+  proved require sum == sum_of(product, @carriers), fits(@scope.site, tally)
   claim product == old product
   claim @has_counted(old tally, tally, steps => is_child(steps, product, @carriers.size))
 
   last = product[product.size - 1]
   canceling = opposite(last)  // From `last` on, it's the only step that may not follow.
+
+  // A child's last step has its last carrier, so any step before this one leaves it out of scope.
+  first_in_scope = first_step_of(@scope.from_carrier)
   var examined = 0
-  for step in max(last, 2 * @first_new)..@step_hertz.size {
+  for step in max(last, first_in_scope)..@step_hertz.size {
     invariant product == old product
     invariant @has_counted(
       old tally,
@@ -187,7 +179,7 @@ inline fn Survey.walk_leaves(self, edit product: List<Step>, sum: Int, edit tall
 // Returns the positions of the stretches that may hold that sum's frequency.
 inline fn Survey.near(self, sum: Int) -> [Size] {
   claim every receiver: Size {
-    catch_count(@stretches, result, receiver, sum) == Int(hears(@site, receiver, sum))
+    catch_count(@stretches, result, receiver, sum) == Int(hears(@scope.site, receiver, sum))
   }
 
   near = @index.near(sum.abs())
@@ -202,15 +194,15 @@ inline fn Survey.near(self, sum: Int) -> [Size] {
 }
 
 inline fn Survey.record(self, product: [Step], sum: Int, edit tally: Tally) {
-  proved require is_product(product, @carriers.size), has_new_carrier(product, @first_new)
-  proved require sum == sum_of(product, @carriers), fits(@site, tally)
+  proved require @scope.has(product)
+  proved require sum == sum_of(product, @carriers), fits(@scope.site, tally)
   claim @has_counted(old tally, tally, steps => steps == product)
 
   hertz = sum.abs()
   if hertz == 0 { return }
   near = @near(sum)
   for at, position in near {
-    invariant fits(@site, tally)
+    invariant fits(@scope.site, tally)
     invariant every other: Size, steps: List<Step> {
       tally.times_counted(other, steps)
         == (old tally).times_counted(other, steps)

@@ -1,10 +1,14 @@
 import ./helpers { CrowdedSite, as_census, scanning_site_of, site_of }
 import ./model { Census }
-import ./site { CarrierHertz, Passband, max_carrier_hertz }
+import ./site { CarrierHertz, Passband, Site, max_carrier_hertz }
 import ./split { split }
 
+fn survey_of(site: Site, list_limit: Int = 0) -> Survey {
+  Survey.new(Scope.whole(site), list_limit)
+}
+
 fn count_in_turn(site: Site, depth: Order = 1, list_limit: Int = 0) -> Census {
-  survey = Survey.new(site, list_limit)
+  survey = survey_of(site, list_limit)
   var total = survey.empty_tally()
   for share in split(site.transmitters.size, depth) { total.absorb(survey.count_share(share)) }
   as_census(total)
@@ -82,13 +86,13 @@ test "receivers with several passbands get the model's counts at any frequencies
 
 test "the gap between a receiver's passbands isn't compared with either" {
   site = scanning_site_of([151_000_000], [[(150_000_000, 150_012_500), (450_000_000, 450_025_000)]])
-  expect Survey.new(site, 0).index.near(each(151_000_000, 302_000_000)).is_empty()
+  expect survey_of(site).index.near(each(151_000_000, 302_000_000)).is_empty()
 }
 
 test "a band with no upper limit doesn't have each product compared with every channel" {
   channels = [(150_000_000, 150_012_500), (450_000_000, 450_025_000)]
   site = site_of([151_000_000, 460_000_000], channels + [(9_000_000_000, Int.max_value())])
-  expect Survey.new(site, 0).index.near(each(151_000_000, 309_000_000, 7 * 460_000_000)).is_empty()
+  expect survey_of(site).index.near(each(151_000_000, 309_000_000, 7 * 460_000_000)).is_empty()
 }
 
 test "a product is only compared with bands that are close to it, whatever other bands there are" (
@@ -96,7 +100,7 @@ test "a product is only compared with bands that are close to it, whatever other
   bands: FewBands,
 ) {
   site = site_of(carriers, bands.map(band => (band.low, band.high)))
-  index = Survey.new(site, 0).index
+  index = survey_of(site).index
   products = model.all_products(carriers.size).map(vector => Int(model.hertz_of(vector, site)))
   for hertz in products {
     for position in index.near(hertz) {
