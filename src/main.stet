@@ -10,7 +10,8 @@ import ./census { Plan, TaskCount, take_census }
 import ./ranking { rank }
 import ./report { ranking_report, report }
 import ./scope { Scope }
-import ./site { Site, parse_site }
+import ./site { Site }
+import ./site_file { parse_site }
 import ./trial { try_candidates }
 
 // Counts the intermodulation products, up to seventh order, that land in each receiver.

@@ -2,7 +2,7 @@ import ./census { Plan, take_census }
 import ./helpers { site_of }
 import ./model { Vector }
 import ./scope { Scope }
-import ./site { parse_site }
+import ./site_file { parse_site }
 
 fn report_on(site: Site, list_limit: Int) -> Text {
   report(site, take_census(Scope.whole(site), list_limit, Plan { task_count: 2 }))

@@ -1,0 +1,95 @@
+// Reads the text file that describes a site.
+import ./names { Names, is_digits }
+import ./problem { Problem }
+import ./site { Candidate, CarrierHertz, Passband, Receiver, Site, Transmitter }
+
+pub data InvalidLine { number: Int, problem: Problem }
+
+// Adds the next line of a site's file, which may be blank or have a comment after a `#`.
+fn add_line(edit site: Site, edit names: Names, line: [u8]) {
+  // Otherwise a comment would swallow what an editor shows as the lines after it.
+  if has_line_break(line.trim()) { fail Problem.stray_break }
+
+  (content, _) = line.cut('#')
+  text = content.utf8() else fail Problem.not_utf8
+  words = text.words().list()
+  match words {
+    [] => {}
+    ["tx", name, hertz] => {
+      names.add_transmitter(name)
+      site.transmitters.push(Transmitter { name, hertz: parse_carrier(hertz) })
+    }
+    ["rx", name, low, high, ..] => {
+      names.add_receiver(name)
+      band = parse_band(low, high)
+      more_bands = parse_bands(words[4..])
+      if not more_bands.is_empty() {
+        check_ungrouped(band)
+        for other in more_bands { check_ungrouped(other) }
+      }
+
+      site.receivers.push(Receiver { name, band, more_bands })
+    }
+    ["try", name, hertz] => {
+      names.add_candidate(name)
+      site.candidates.push(Candidate { name, hertz: parse_carrier(hertz) })
+    }
+    ["try", name, hertz, low, high] => {
+      names.add_candidate(name)
+      carrier = parse_carrier(hertz)
+      band = parse_band(low, high)
+      check_ungrouped(band)
+      site.candidates.push(Candidate { name, hertz: carrier, band })
+    }
+    ["try", ..] => fail Problem.malformed_try
+    else => fail Problem.unknown_line
+  }
+}
+
+fn has_line_break(text: [u8]) -> Bool {
+  // Each ends with one of these bytes, so most lines take one pass.
+  if text.count(byte => byte is 0xb..=0xd | 0x85 | 0xa8 | 0xa9) == 0 { return false }
+  ["\r", "\u{b}", "\u{c}", "\u{85}", "\u{2028}", "\u{2029}"].any(mark => text.contains(mark))
+}
+
+fn parse_hertz(digits: Str) -> Int {
+  if not is_digits(digits) { fail Problem.not_hertz }
+  digits.parse_digits(10) else fail Problem.too_high
+}
+
+fn parse_carrier(digits: Str) -> CarrierHertz {
+  hertz = parse_hertz(digits)
+  if hertz == 0 { fail Problem.zero_carrier }
+  CarrierHertz.of(hertz) else fail Problem.too_high
+}
+
+fn parse_band(low_digits: Str, high_digits: Str) -> Passband {
+  low = parse_hertz(low_digits)
+  high = parse_hertz(high_digits)
+  if low > high { fail Problem.reversed_band }
+  Passband { low, high }
+}
+
+fn parse_bands(edges: [Str]) -> List<Passband> {
+  if edges.size % 2 != 0 { fail Problem.unpaired_edge }
+  edges.chunks(2).map(pair => parse_band(pair[0], pair[1]))
+}
+
+// A frequency that's split, as in `462 556 250`, leaves words in a row that are below 1,000. If the
+// longer line still reads as passbands, one of those words is a high edge.
+fn check_ungrouped(band: Passband) {
+  if band.high < 1000 { fail Problem.grouped_digits }
+}
+
+// Fails at the first line that's wrong, since a census of part of a site would mislead.
+pub fn parse_site(file: [u8]) -> Site {
+  byte_order_mark = "\u{feff}"
+  var site = Site {}, names = Names {}
+  for index, line in (file.strip_prefix(byte_order_mark) else file).split('\n').list() {
+    add_line(edit site, edit names, line) catch problem {
+      fail InvalidLine { number: index + 1, problem }
+    }
+  }
+
+  site
+}
