@@ -11,8 +11,7 @@ pub fn named(prefix: Str, name: Str) -> Text {
 }
 
 fn has_right_to_left(name: Str) -> Bool {
-  // Each such character starts with one of these bytes, so most names needn't be decoded.
-  if not name.bytes.any(byte => byte is 0xd6..=0xe0 | 0xef | 0xf0) { return false }
+  if name.bytes.is_ascii() { return false }  // Most names are, and needn't be decoded.
   name.chars.any(char => {
     Int(char) is 0x590..=0x8ff | 0xfb1d..=0xfdff | 0xfe70..=0xfeff | 0x10800..=0x10fff
       | 0x1e800..=0x1efff

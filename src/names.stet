@@ -3,37 +3,49 @@ import unicode
 import ./problem { Problem }
 
 // The names that earlier lines have used. A candidate's is in both sets, since nothing may share
-// it.
-pub data Names { transmitters: Set<Text> = Set(), receivers: Set<Text> = Set() }
+// it. They're borrowed from the file, since copying each would slow down a long one.
+pub data Names { transmitters: Set<Str> = Set(), receivers: Set<Str> = Set() }
 
 pub fn Names.add_transmitter(edit self, name: Str) {
-  check_name(name, if_spaced: :formula_name)
+  from name
+
+  check_printable(name)
+  if has_space(name) { fail Problem.spaced_transmitter }
   if reads_as_formula(name) { fail Problem.formula_name }
   if not @transmitters.add(name) { fail Problem.repeated_name }
 }
 
 pub fn Names.add_receiver(edit self, name: Str) {
-  check_name(name, if_spaced: :spaced_name)
+  from name
+
+  check_printable(name)
+  if has_space(name) { fail Problem.spaced_receiver }
   if not @receivers.add(name) { fail Problem.repeated_name }
 }
 
 pub fn Names.add_candidate(edit self, name: Str) {
+  from name
+
   @add_transmitter(name)
   @add_receiver(name)
 }
 
-// Only ASCII's spaces end a word, so any other would join what looks like the next word to a name.
-fn check_name(name: Str, if_spaced: Problem) {
-  var has_control = false, has_space = false
+// An invisible character would let two names look the same, and a control character could garble
+// the report. If a name has both, or one character is both, it's reported as invisible.
+fn check_printable(name: Str) {
+  var has_control = false
   for char in name.chars {
     if char is '!'..='~' { continue }  // Most are, and this spares them the lookups.
     if unicode.is_default_ignorable(char) { fail Problem.invisible_name }
     if char.is_unsafe_to_print() { has_control = true }
-    if char.is_space() { has_space = true }
   }
 
   if has_control { fail Problem.unprintable_name }
-  if has_space { fail if_spaced }
+}
+
+// Only ASCII's spaces end a word, so any other would join what looks like the next word to a name.
+fn has_space(name: Str) -> Bool {
+  not name.bytes.is_ascii() and name.chars.any(char => char.is_space())
 }
 
 // The report writes formulas such as `2*A - B` with the transmitters' names as they are.

@@ -7,6 +7,8 @@ pub data InvalidLine { number: Int, problem: Problem }
 
 // Adds the next line of a site's file, which may be blank or have a comment after a `#`.
 fn add_line(edit site: Site, edit names: Names, line: [u8]) {
+  from line
+
   // Otherwise a comment would swallow what an editor shows as the lines after it.
   if has_line_break(line.trim()) { fail Problem.stray_break }
 
@@ -46,10 +48,15 @@ fn add_line(edit site: Site, edit names: Names, line: [u8]) {
   }
 }
 
+// Unicode's rules have each of these end a line, as LF does.
+const line_breaks: List<Text> = ["\r", "\u{b}", "\u{c}", "\u{85}", "\u{2028}", "\u{2029}"]
+const line_break_ends: List<u8> = line_breaks.map(mark => mark.bytes[mark.size - 1])
+
 fn has_line_break(text: [u8]) -> Bool {
-  // Each ends with one of these bytes, so most lines take one pass.
-  if text.count(byte => byte is 0xb..=0xd | 0x85 | 0xa8 | 0xa9) == 0 { return false }
-  ["\r", "\u{b}", "\u{c}", "\u{85}", "\u{2028}", "\u{2029}"].any(mark => text.contains(mark))
+  // Most lines have none of their last bytes, and so take one pass. Unlike `has`, this `any` is
+  // vectorized.
+  if text.count(byte => line_break_ends.any(last => last == byte)) == 0 { return false }
+  line_breaks.any(mark => text.contains(mark))
 }
 
 fn parse_hertz(digits: Str) -> Int {

@@ -38,8 +38,8 @@ test problem_with {
   "tx 2*A 1"                   => :formula_name
   "tx -A 1"                    => :formula_name
   "tx + 1"                     => :formula_name
-  "tx A\u{a0}-\u{a0}B 1"       => :formula_name
-  "rx S\u{3000} 1 2"           => :spaced_name
+  "tx A\u{a0}-\u{a0}B 1"       => :spaced_transmitter
+  "rx S\u{3000} 1 2"           => :spaced_receiver
   "tx D*Star 1"                => none
   "tx 2m-Link+ 1"              => none
   "tx 154 1"                   => none
