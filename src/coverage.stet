@@ -25,10 +25,10 @@ pub fn stretches_of(receivers: [Receiver]) -> List<Stretch> {
   for receiver, rx in receivers {
     invariant covers(stretches, receivers[..receiver])
 
-    if rx.more_bands.is_empty() {
-      stretches.push(Stretch { receiver, band: rx.band })  // This saves allocating a list to merge.
+    if rx.bands is [band] {
+      stretches.push(Stretch { receiver, band })  // This saves copying the list to merge it.
     } else {
-      stretches += merged([rx.band] + rx.more_bands).map(band => Stretch { receiver, band })
+      stretches += merged(rx.bands).map(band => Stretch { receiver, band })
     }
   }
 

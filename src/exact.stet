@@ -14,7 +14,7 @@ pub spec fn is_in_band(band: Passband, sum: Int) -> Bool {
 }
 
 pub spec fn is_in_any_band(receiver: Receiver, sum: Int) -> Bool {
-  is_in_band(receiver.band, sum) or any band in receiver.more_bands { is_in_band(band, sum) }
+  any band in receiver.bands { is_in_band(band, sum) }
 }
 
 pub spec fn hears(site: Site, receiver: Int, sum: Int) -> Bool {
@@ -50,8 +50,6 @@ pub spec fn counts_just(site: Site, tally: Tally, is_chosen: fn(List<Step>) -> B
   }
 }
 
-pub spec fn passbands(receiver: Receiver) -> [Passband] { [receiver.band] + receiver.more_bands }
-
 // Each passband is wholly above the product or wholly below it.
 pub proof fn a_product_in_a_gap_is_never_counted(
   site: Site,
@@ -63,7 +61,7 @@ pub proof fn a_product_in_a_gap_is_never_counted(
 
   spec sum = sum_of(steps, carriers_of(site))
 
-  require every band in passbands(site.receivers[receiver]) {
+  require every band in site.receivers[receiver].bands {
     max(sum, -sum) < band.low or band.high < max(sum, -sum)
   }
 
@@ -74,9 +72,7 @@ pub proof fn a_product_in_a_gap_is_never_counted(
 pub spec fn is_reordered(site: Site, other: Site) -> Bool {
   carriers_of(site) == carriers_of(other)
     and site.receivers.size == other.receivers.size
-    and every at, rx in site.receivers {
-      is_permutation(passbands(rx), passbands(other.receivers[at]))
-    }
+    and every at, rx in site.receivers { is_permutation(rx.bands, other.receivers[at].bands) }
 }
 
 pub proof fn a_reordered_site_hears_the_same(site: Site, other: Site, receiver: Int, sum: Int) {

@@ -32,7 +32,7 @@ pub spec fn is_built(site: Site, candidate: Candidate, built: Site) -> Bool {
   name = candidate.name
   built.transmitters == site.transmitters + [Transmitter { name, hertz: candidate.hertz }]
     and if candidate.band is some(band) {
-      built.receivers == site.receivers + [Receiver { name, band }]
+      built.receivers == site.receivers + [Receiver { name, bands: [band] }]
     } else {
       built.receivers == site.receivers
     }

@@ -22,10 +22,6 @@ pub fn as_census(tally: Tally) -> Census {
   Census { examined: tally.examined, receivers }
 }
 
-pub fn receiver_of(name: Str, bands: [Passband]) -> Receiver {
-  Receiver { name, band: bands[0], more_bands: bands[1..] }
-}
-
 // Each band has a receiver to itself.
 pub fn site_of(carriers: [Int], bands: [(Int, Int)]) -> Site {
   scanning_site_of(carriers, bands.map(band => List.filled(1, band)))
@@ -40,7 +36,7 @@ pub fn scanning_site_of(carriers: [Int], receivers: [List<(Int, Int)>]) -> Site 
 
   for index, edges in receivers {
     bands = edges.map(((low, high)) => Passband { low, high })
-    site.receivers.push(receiver_of("R{index}", bands))
+    site.receivers.push(Receiver { name: "R{index}", bands })
   }
 
   site
@@ -62,7 +58,7 @@ pub fn edges_text(bands: [Passband]) -> Text {
 pub fn file_of(site: Site) -> Text {
   var file = ""
   for tx in site.transmitters { file.add("tx {tx.name} {tx.hertz}\n") }
-  for rx in site.receivers { file.add("rx {rx.name} {edges_text(model.passbands(rx))}\n") }
+  for rx in site.receivers { file.add("rx {rx.name} {edges_text(rx.bands)}\n") }
   for candidate in site.candidates {
     edges = if candidate.band is some(band) { " {band.low} {band.high}" } else { "" }
     file.add("try {candidate.name} {candidate.hertz}{edges}\n")
@@ -111,8 +107,7 @@ fn raised_band(band: Passband, slack: Slack) -> Passband {
 pub fn raised(take site: Site, slack: Slack) -> Site {
   for edit transmitter in site.transmitters { transmitter.hertz *= scale }
   for edit receiver in site.receivers {
-    bands = model.passbands(receiver).map(band => raised_band(band, slack))
-    receiver = receiver_of(receiver.name, bands)
+    receiver.bands = receiver.bands.map(band => raised_band(band, slack))
   }
 
   for edit candidate in site.candidates {

@@ -37,8 +37,6 @@ pub fn hertz_of(vector: [Int], site: Site) -> i128 {
   sum.abs()
 }
 
-pub fn passbands(receiver: Receiver) -> List<Passband> { [receiver.band] + receiver.more_bands }
-
 pub fn products_in(bands: [Passband], site: Site) -> List<Vector> {
   all_products(site.transmitters.size).filter(vector => {
     hertz = hertz_of(vector, site)
@@ -75,14 +73,14 @@ fn findings_in(bands: [Passband], site: Site, list_limit: Size) -> Findings {
 pub fn census(site: Site, list_limit: Size) -> Census {
   Census {
     examined: all_products(site.transmitters.size).size,
-    receivers: site.receivers.map(receiver => findings_in(passbands(receiver), site, list_limit)),
+    receivers: site.receivers.map(receiver => findings_in(receiver.bands, site, list_limit)),
   }
 }
 
 // The site with the candidate as its last transmitter, and its receiver as the last receiver.
 pub fn built(site: Site, candidate: Candidate) -> Site {
   Candidate { name, hertz, band: own_band } = copy candidate
-  own: List<Receiver> = if own_band is some(band) { [Receiver { name, band }] } else { [] }
+  own: List<Receiver> = if own_band is some(band) { [Receiver { name, bands: [band] }] } else { [] }
   Site {
     transmitters: site.transmitters + [Transmitter { name, hertz }],
     receivers: site.receivers + own,
@@ -97,7 +95,7 @@ pub fn new_hits(site: Site, candidate: Candidate, list_limit: Size) -> NewHits {
   var hits = List<(Vector, Int)>(), rows = List<(Int, [Int; 7])>()
   for index, receiver in after.receivers {
     is_own = index == site.receivers.size
-    landed = products_in(passbands(receiver), after).filter(vector => is_own or vector.last() != 0)
+    landed = products_in(receiver.bands, after).filter(vector => is_own or vector.last() != 0)
     if landed.size > 0 { rows.push((index, count_by_order(landed))) }
     for vector in landed { hits.push((vector, index)) }
   }

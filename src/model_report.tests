@@ -16,7 +16,7 @@ pub fn expected_lines(site: Site, list_limit: Size) -> List<Text> {
     findings = census.receivers[index]
     total = findings.by_order.sum()
     var title = "Receiver {printed(receiver.name)},"
-    for at, band in model.passbands(receiver) {
+    for at, band in receiver.bands {
       if at > 0 { title.add(" and") }
       title.add(" {band.low.with_commas()} to {band.high.with_commas()} Hz")
     }

@@ -27,8 +27,10 @@ fn products(count: Int) -> Text { count.with_noun("product", "products") }
 fn add_receiver_section(edit text: Text, site: Site, receiver: Receiver, landings: Landings) {
   total = landings.by_order.sum()
   text.add(named("\nReceiver ", receiver.name))
-  add_band(edit text, ", ", receiver.band)
-  for band in receiver.more_bands { add_band(edit text, " and ", band) }
+  for at, band in receiver.bands {
+    add_band(edit text, if at == 0 { ", " } else { " and " }, band)
+  }
+
   text.add(": {products(total)}\n")
   if total == 0 { return }
   listed =

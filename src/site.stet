@@ -10,9 +10,8 @@ pub data Passband { low: Int, high: Int } where 0 <= low <= high
 
 pub data Transmitter { name: Text, hertz: CarrierHertz }
 
-// The bands are as they were written, so they may be in any order, and may overlap. The first is
-// kept out of the list, since allocating one for every receiver slows down a site that has many.
-pub data Receiver { name: Text, band: Passband, more_bands: List<Passband> = [] }
+// The bands are as they were written, so they may be in any order, and may overlap.
+pub data Receiver { name: Text, bands: List<Passband> } where bands.size >= 1
 
 // A transmitter that might be added. If it has a band it's a repeater, with a receiver of its own.
 pub data Candidate { name: Text, hertz: CarrierHertz, band: Passband? = none }
@@ -27,6 +26,9 @@ pub data Site {
 pub fn Site.with_candidate(self, candidate: Candidate) -> Site {
   var site = Site { transmitters: @transmitters, receivers: @receivers }
   site.transmitters.push(Transmitter { name: candidate.name, hertz: candidate.hertz })
-  if candidate.band is some(band) { site.receivers.push(Receiver { name: candidate.name, band }) }
+  if candidate.band is some(band) {
+    site.receivers.push(Receiver { name: candidate.name, bands: [band] })
+  }
+
   site
 }

@@ -21,26 +21,18 @@ fn add_line(edit site: Site, edit names: Names, line: [u8]) {
       names.add_transmitter(name)
       site.transmitters.push(Transmitter { name, hertz: parse_carrier(hertz) })
     }
-    ["rx", name, low, high, ..] => {
+    ["rx", name, _, _, ..] => {
       names.add_receiver(name)
-      band = parse_band(low, high)
-      more_bands = parse_bands(words[4..])
-      if not more_bands.is_empty() {
-        check_ungrouped(band)
-        for other in more_bands { check_ungrouped(other) }
-      }
-
-      site.receivers.push(Receiver { name, band, more_bands })
+      site.receivers.push(Receiver { name, bands: parse_bands(words[2..], first_edge: 0) })
     }
     ["try", name, hertz] => {
       names.add_candidate(name)
       site.candidates.push(Candidate { name, hertz: parse_carrier(hertz) })
     }
-    ["try", name, hertz, low, high] => {
+    ["try", name, hertz, _, _] => {
       names.add_candidate(name)
       carrier = parse_carrier(hertz)
-      band = parse_band(low, high)
-      check_ungrouped(band)
+      band = parse_bands(words[2..], first_edge: 1)[0]
       site.candidates.push(Candidate { name, hertz: carrier, band })
     }
     ["try", ..] => fail Problem.malformed_try
@@ -77,15 +69,22 @@ fn parse_band(low_digits: Str, high_digits: Str) -> Passband {
   Passband { low, high }
 }
 
-fn parse_bands(edges: [Str]) -> List<Passband> {
+// Reads the passbands that end a line's numbers. A mistake in the first is reported even ahead of
+// an unpaired edge.
+fn parse_bands(numbers: [Str], first_edge: Size) -> List<Passband> {
+  edges = numbers[first_edge..]
+  var bands: List<Passband> = [parse_band(edges[0], edges[1])]
   if edges.size % 2 != 0 { fail Problem.unpaired_edge }
-  edges.chunks(2).map(pair => parse_band(pair[0], pair[1]))
+  for pair in edges[2..].chunks(2) { bands.push(parse_band(pair[0], pair[1])) }
+  if may_be_grouped(numbers.size, bands) { fail Problem.grouped_digits }
+  bands
 }
 
 // A frequency that's split, as in `462 556 250`, leaves words in a row that are below 1,000. If the
-// longer line still reads as passbands, one of those words is a high edge.
-fn check_ungrouped(band: Passband) {
-  if band.high < 1000 { fail Problem.grouped_digits }
+// longer line still reads as passbands, it has more than two numbers, and one of those words is a
+// high edge.
+fn may_be_grouped(number_count: Size, bands: [Passband]) -> Bool {
+  number_count > 2 and bands.any(band => band.high < 1000)
 }
 
 // Fails at the first line that's wrong, since a census of part of a site would mislead.

@@ -1,12 +1,12 @@
-import ./helpers { edges_text, receiver_of }
+import ./helpers { edges_text }
 
 test "a site has transmitters, receivers, comments and blank lines" {
   file = "\u{feff}# Hilltop\r\ntx A 150\r\n\r\n rx A\t0 20  # shares a name\ntx B 150\nrx Süd 7 7"
   expect parse_site(file) == Site {
     transmitters: [Transmitter { name: "A", hertz: 150 }, Transmitter { name: "B", hertz: 150 }],
     receivers: [
-      Receiver { name: "A", band: Passband { low: 0, high: 20 } },
-      Receiver { name: "Süd", band: Passband { low: 7, high: 7 } },
+      Receiver { name: "A", bands: [Passband { low: 0, high: 20 }] },
+      Receiver { name: "Süd", bands: [Passband { low: 7, high: 7 }] },
     ],
   }
 }
@@ -160,7 +160,7 @@ test "any frequencies read back as they were written" (
   for index, band in bands { file.add("rx R{index} {band.low} {band.high}\n") }
   site = parse_site(file)
   expect site.transmitters.map(transmitter => transmitter.hertz) == carriers
-  expect site.receivers.map(receiver => receiver.band) == bands
+  expect site.receivers.map(receiver => receiver.bands) == bands.map(band => List.filled(1, band))
 }
 
 table Filler    | text: Str {
@@ -194,11 +194,11 @@ fn write_lines(lines: [Line]) -> (Text, Site) {
       }
       :rx(band) => {
         file.add("rx {name} {band.low} {band.high}{ending}")
-        site.receivers.push(Receiver { name, band })
+        site.receivers.push(Receiver { name, bands: [band] })
       }
       :scanner(bands) => {
         file.add("rx {name} {edges_text(bands)}{ending}")
-        site.receivers.push(receiver_of(name, bands))
+        site.receivers.push(Receiver { name, bands })
       }
       :candidate(hertz, band) => {
         edges = if band is some(own) { " {own.low} {own.high}" } else { "" }

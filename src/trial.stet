@@ -50,7 +50,9 @@ fn find_background(site: Site, list_limit: Int, plan: Plan) -> Background {
   bands = Set.of(site.candidates.filter_map(candidate => candidate.band)).keys()
   if bands.is_empty() { return background }
 
-  receivers = bands.map(band => Receiver { name: "", band })
+  // A census counts by receiver, so each band gets one. Several repeaters may share it, and it's
+  // never printed, so it has no name.
+  receivers = bands.map(band => Receiver { name: "", bands: [band] })
   scope = Scope.whole(Site { transmitters: site.transmitters, receivers })
   tally = take_census(scope, list_limit, plan)
   for at, band in bands { background[band] = tally.receivers[at] }

@@ -1,9 +1,8 @@
 // Tests receivers with several passbands, and which edges are refused.
 import random
 import server/scenarios { CommandResult, run_command, write_file }
-import ../helpers { CrowdedTrial, Slack, file_of, raised, receiver_of }
+import ../helpers { CrowdedTrial, Slack, file_of, raised }
 import ../main { with_tool }
-import ../model
 import ../site { Site }
 import ./checks { expect_refusal, hilltop }
 
@@ -249,12 +248,7 @@ test "the order of a receiver's passbands changes only its heading" (
 ) with scenarios {
   site = raised(trial.site(), slack)
   var shuffled = copy site, rng = random.new(seed)
-  for edit receiver in shuffled.receivers {
-    var bands = model.passbands(receiver)
-    rng.shuffle(edit bands)
-    receiver = receiver_of(receiver.name, bands)
-  }
-
+  for edit receiver in shuffled.receivers { rng.shuffle(edit receiver.bands) }
   with_tool(() => {
     for arguments in ["--list 5", "--rank --list 5"] {
       expect output_without_bands(arguments, shuffled) == output_without_bands(arguments, site)
