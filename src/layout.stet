@@ -3,11 +3,11 @@ import unicode { Align }
 
 const left_to_right_mark = "\u{200e}"
 
-// Returns the prefix and then the name, as it's printed. Without the marks, a viewer would turn
-// around the terms and counts beside a right-to-left name.
-pub fn named(prefix: Str, name: Str) -> Text {
+// Returns the name as it's printed. Without the marks, a viewer would turn around the terms and
+// counts beside a right-to-left name.
+pub fn printed_name(name: Str) -> Text {
   mark = if has_right_to_left(name) { left_to_right_mark } else { "" }
-  "{prefix}{mark}{name}{mark}"
+  "{mark}{name}{mark}"
 }
 
 fn has_right_to_left(name: Str) -> Bool {
@@ -18,9 +18,9 @@ fn has_right_to_left(name: Str) -> Bool {
   })
 }
 
-// Returns the rows with two spaces before each column. Columns past the alignments are aligned
+// Adds the rows with two spaces before each column. Columns past the alignments are aligned
 // left. unicode.format_table won't do, since it leaves out the marks.
-pub fn indented_table(rows: [List<Text>], alignments: [Align]) -> Text {
+pub fn add_table(edit text: Text, rows: [List<Text>], alignments: [Align]) {
   var widths = List<Int>()
   for row in rows {
     widths.grow_to(row.size, 0)
@@ -29,22 +29,19 @@ pub fn indented_table(rows: [List<Text>], alignments: [Align]) -> Text {
     }
   }
 
-  var text = ""
   for row in rows {
     for column, cell in row {
-      padding = widths[column] - unicode.display_width(cell)
       is_right = alignments.get(column) is some(:right)
-      add_spaces(edit text, if is_right { 2 + padding } else { 2 })
+      text.add("  ")
+      if is_right { add_padding(edit text, cell, widths[column]) }
       text.add(cell)
-      if not is_right and column < row.size - 1 { add_spaces(edit text, padding) }
+      if not is_right and column < row.size - 1 { add_padding(edit text, cell, widths[column]) }
     }
 
     text.push('\n')
   }
-
-  text
 }
 
-fn add_spaces(edit text: Text, count: Int) {
-  for _ in 0..count { text.push(' ') }
+fn add_padding(edit text: Text, cell: Str, width: Int) {
+  for _ in unicode.display_width(cell)..width { text.push(' ') }
 }

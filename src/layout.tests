@@ -19,7 +19,8 @@ test "apart from its marks and indent, a table is the library's" (
   alignments: List<Align>,
 ) {
   rows = drawn.map(row => row.map(cell => cell.map(piece => piece.text).join("")))
-  marked = indented_table(rows.map(row => row.map(cell => named("", cell))), alignments)
+  var marked = ""
+  add_table(edit marked, rows.map(row => row.map(cell => printed_name(cell))), alignments)
   expect marked.replace(left_to_right_mark, "")
     == unicode.format_table(rows, alignments).lines().map(line => "  {line}\n").join("")
 }

@@ -8,7 +8,7 @@ import io
 import system
 import ./census { Plan, TaskCount, take_census }
 import ./ranking { rank }
-import ./report { ranking_report, report }
+import ./report { census_report, ranking_report }
 import ./scope { Scope }
 import ./site { Site }
 import ./site_file { parse_site }
@@ -50,7 +50,7 @@ fn run(options: Options) {
   }
 
   // What's printed is one whole report, on the site that was read.
-  claim before report(reported, _) {
+  claim before census_report(reported, _) {
     any parse_site(_) returned parsed { parsed == reported }
   }
 
@@ -59,7 +59,7 @@ fn run(options: Options) {
   }
 
   claim if succeeds and not options.rank {
-    any report(_, _) returned text { io.printed() == text }
+    any census_report(_, _) returned text { io.printed() == text }
   }
 
   claim if succeeds and options.rank {
@@ -85,7 +85,7 @@ fn run(options: Options) {
   } else {
     scope = Scope.whole(site)
     tally = take_census(scope, options.list, plan) catch _ { fail Failure.interrupted }
-    report(scope.site, tally)
+    census_report(scope.site, tally)
   }
 
   io.with_stdout(add => add(output)) catch e {

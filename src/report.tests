@@ -5,7 +5,7 @@ import ./scope { Scope }
 import ./site_file { parse_site }
 
 fn report_on(site: Site, list_limit: Int) -> Text {
-  report(site, take_census(Scope.whole(site), list_limit, Plan { task_count: 2 }))
+  census_report(site, take_census(Scope.whole(site), list_limit, Plan { task_count: 2 }))
 }
 
 test "a formula has what it adds and then what it subtracts, and the rest are counted" {
