@@ -10,12 +10,23 @@ pub fn printed_name(name: Str) -> Text {
   "{mark}{name}{mark}"
 }
 
+// The first and the last character of each block.
+const right_to_left: List<(Char, Char)> = [
+  ('\u{590}', '\u{8ff}'),
+  ('\u{fb1d}', '\u{fdff}'),
+  ('\u{fe70}', '\u{feff}'),
+  ('\u{10800}', '\u{10fff}'),
+  ('\u{1e800}', '\u{1efff}'),
+]
+
+// UTF-8 keeps characters in order, so each of a block's starts with a byte in the range here.
+const right_to_left_starts: List<(u8, u8)> =
+  right_to_left.map(((first, last)) => ("{first}".bytes[0], "{last}".bytes[0]))
+
 fn has_right_to_left(name: Str) -> Bool {
-  if name.bytes.is_ascii() { return false }  // Most names are, and needn't be decoded.
-  name.chars.any(char => {
-    Int(char) is 0x590..=0x8ff | 0xfb1d..=0xfdff | 0xfe70..=0xfeff | 0x10800..=0x10fff
-      | 0x1e800..=0x1efff
-  })
+  // Most names have no such byte, and so needn't be decoded.
+  name.bytes.any(byte => right_to_left_starts.any(((first, last)) => first <= byte <= last))
+    and name.chars.any(char => right_to_left.any(((first, last)) => first <= char <= last))
 }
 
 // Adds the rows with two spaces before each column. Columns past the alignments are aligned

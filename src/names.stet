@@ -9,8 +9,7 @@ pub data Names { transmitters: Set<Str> = Set(), receivers: Set<Str> = Set() }
 pub fn Names.add_transmitter(edit self, name: Str) {
   from name
 
-  check_printable(name)
-  if has_space(name) { fail Problem.spaced_transmitter }
+  if flaw_in(name) is some(flaw) { fail flaw.in_transmitter }
   if reads_as_formula(name) { fail Problem.formula_name }
   if not @transmitters.add(name) { fail Problem.repeated_name }
 }
@@ -18,8 +17,7 @@ pub fn Names.add_transmitter(edit self, name: Str) {
 pub fn Names.add_receiver(edit self, name: Str) {
   from name
 
-  check_printable(name)
-  if has_space(name) { fail Problem.spaced_receiver }
+  if flaw_in(name) is some(flaw) { fail flaw.in_receiver }
   if not @receivers.add(name) { fail Problem.repeated_name }
 }
 
@@ -30,22 +28,26 @@ pub fn Names.add_candidate(edit self, name: Str) {
   @add_receiver(name)
 }
 
-// An invisible character would let two names look the same, and a control character could garble
-// the report. If a name has both, or one character is both, it's reported as invisible.
-fn check_printable(name: Str) {
-  var has_control = false
-  for char in name.chars {
-    if char is '!'..='~' { continue }  // Most are, and this spares them the lookups.
-    if unicode.is_default_ignorable(char) { fail Problem.invisible_name }
-    if char.is_unsafe_to_print() { has_control = true }
-  }
-
-  if has_control { fail Problem.unprintable_name }
+// The characters that no name may have. An invisible one would let two names look the same, and a
+// control character could garble the report. Only ASCII's spaces end a word, so any other would
+// join what looks like the next word to a name.
+table Flaw  | in_transmitter: Problem | in_receiver: Problem {
+  invisible | :invisible_name         | :invisible_name
+  control   | :unprintable_name       | :unprintable_name
+  space     | :spaced_transmitter     | :spaced_receiver
 }
 
-// Only ASCII's spaces end a word, so any other would join what looks like the next word to a name.
-fn has_space(name: Str) -> Bool {
-  not name.bytes.is_ascii() and name.chars.any(char => char.is_space())
+// Of several flaws, this returns the first in the table, wherever they are in the name.
+fn flaw_in(name: Str) -> Flaw? {
+  var has_control = false, has_space = false
+  for char in name.chars {
+    if char is '!'..='~' { continue }  // Most are, and this spares them the lookups.
+    if unicode.is_default_ignorable(char) { return :invisible }
+    if char.is_unsafe_to_print() { has_control = true }
+    if char.is_space() { has_space = true }
+  }
+
+  if has_control { :control } else if has_space { :space } else { none }
 }
 
 // The report writes formulas such as `2*A - B` with the transmitters' names as they are.
