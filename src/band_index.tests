@@ -1,4 +1,5 @@
-type FewBands = List<Passband> where it.size <= 5
+import ./helpers { FewBands }
+
 type Reach = Int where it >= 0
 
 test "a band is found once, at its edges and between them" (bands: FewBands, reach: Reach) {

@@ -1,9 +1,6 @@
-import ./helpers { CrowdedSite, as_census, site_of }
+import ./helpers { CrowdedSite, FewTasks, Shallow, as_census, band, site_of }
 import ./model { Vector }
 import ./site { Site }
-
-type FewTasks = Int where 1 <= it <= 9
-type Shallow = Int where 1 <= it <= 4
 
 test "any number of tasks and any split give the model's counts" (
   crowded: CrowdedSite,
@@ -41,8 +38,8 @@ test "a census of the last carriers has the products that they take part in, and
 fn wide_sites() -> List<Site> {
   powers = List.filled_by(8, index => 15.pow(index))
   [
-    site_of([31, 17, 5, 23, 17, 40, 9, 2], [(0, 1), (120, 150)]),
-    site_of(powers, [(powers[3..].sum() - 4000, powers.sum())]),
+    site_of([31, 17, 5, 23, 17, 40, 9, 2], [[band(0, 1)], [band(120, 150)]]),
+    site_of(powers, [[band(powers[3..].sum() - 4000, powers.sum())]]),
   ]
 }
 
@@ -60,17 +57,19 @@ test "products of five to seven different carriers are counted and listed as in 
 }
 
 // Its first two bands overlap, and the last takes in every product that isn't at zero.
-fn busy_site() -> Site { site_of([3, 5, 8], [(0, 8), (8, 20), (0, 56)]) }
+fn overlapping_site() -> Site {
+  site_of([3, 5, 8], [[band(0, 8)], [band(8, 20)], [band(0, 56)]])
+}
 
 test "there may be far more tasks than shares" {
-  tally = take_census(Scope.whole(busy_site()), 9, Plan { task_count: Int.max_value() })
-  expect as_census(tally) == model.census(busy_site(), 9)
+  tally = take_census(Scope.whole(overlapping_site()), 9, Plan { task_count: Int.max_value() })
+  expect as_census(tally) == model.census(overlapping_site(), 9)
 }
 
 test "the counts don't depend on the order in which tasks run" {
   plan = Plan { task_count: each(2, 5), split_depth: each(1, 2, 3) }
-  tally = simulate(() => take_census(Scope.whole(busy_site()), 9, plan))
-  expect as_census(tally) == model.census(busy_site(), 9)
+  tally = simulate(() => take_census(Scope.whole(overlapping_site()), 9, plan))
+  expect as_census(tally) == model.census(overlapping_site(), 9)
 }
 
 test "a census that's canceled partway fails, and gives no partial counts" {
@@ -78,10 +77,14 @@ test "a census that's canceled partway fails, and gives no partial counts" {
   last_share = each(1..=9)
   stop = tasks.Notify.new()
   expect tasks.cancel_on_wake(stop, () => {
-    take_watched_census(Survey.new(Scope.whole(busy_site()), 9), Plan { task_count: 3 }, _ => {
-      shares_tallied += 1
-      if shares_tallied == last_share { stop.wake_all() }
-    })
+    take_watched_census(
+      Survey.new(Scope.whole(overlapping_site()), 9),
+      Plan { task_count: 3 },
+      _ => {
+        shares_tallied += 1
+        if shares_tallied == last_share { stop.wake_all() }
+      },
+    )
   }) fails Interrupted {}
 }
 
@@ -101,7 +104,7 @@ fn LatestTotal.has_no_repeats(self) -> Bool {
 }
 
 // None of this site's 287 products is at zero, and its one band takes them all.
-fn open_site() -> Site { site_of([1, 15, 225], [(0, 7 * 225)]) }
+fn open_site() -> Site { site_of([1, 15, 225], [[band(0, 7 * 225)]]) }
 
 fn take_census_in_view(plan: Plan) -> Tally {
   take_watched_census(Survey.new(Scope.whole(open_site()), 1000), plan, total => {

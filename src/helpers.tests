@@ -22,29 +22,22 @@ pub fn as_census(tally: Tally) -> Census {
   Census { examined: tally.examined, receivers }
 }
 
-// Each band has a receiver to itself.
-pub fn site_of(carriers: [Int], bands: [(Int, Int)]) -> Site {
-  scanning_site_of(carriers, bands.map(band => List.filled(1, band)))
-}
+pub fn band(low: Int, high: Int) -> Passband { Passband { low, high } }
 
-// Each receiver has a list of bands.
-pub fn scanning_site_of(carriers: [Int], receivers: [List<(Int, Int)>]) -> Site {
+// Each receiver is a list of passbands, and each candidate a frequency and its passband, if any.
+// They're named T0, R0, C0 and so on.
+pub fn site_of(
+  carriers: [Int],
+  receivers: [List<Passband>],
+  candidates: [(Int, Passband?)] = [],
+) -> Site {
   var site = Site {}
   for index, hertz in carriers {
     site.transmitters.push(Transmitter { name: "T{index}", hertz })
   }
 
-  for index, edges in receivers {
-    bands = edges.map(((low, high)) => Passband { low, high })
-    site.receivers.push(Receiver { name: "R{index}", bands })
-  }
-
-  site
-}
-
-pub fn with_tries(take site: Site, tries: [(Int, (Int, Int)?)]) -> Site {
-  for index, (hertz, edges) in tries {
-    band = edges.map(((a, b)) => Passband { low: min(a, b), high: max(a, b) })
+  for index, bands in receivers { site.receivers.push(Receiver { name: "R{index}", bands }) }
+  for index, (hertz, band) in candidates {
     site.candidates.push(Candidate { name: "C{index}", hertz, band })
   }
 
@@ -67,34 +60,41 @@ pub fn file_of(site: Site) -> Text {
   file
 }
 
+pub type FewTasks = Int where 1 <= it <= 9
+pub type Shallow = Int where 1 <= it <= 4  // It's the depth of a split.
+pub type FewBands = List<Passband> where it.size <= 5
+
 // With so few frequencies, products often coincide, cancel to zero or fall on an edge.
 pub type Low = Int where 1 <= it <= 12
 pub type Edge = Int where 0 <= it <= 40
 
-pub type FewPairs = List<(Edge, Edge)> where 1 <= it.size <= 3
+// Two edges are drawn in either order, and the band is what's between them.
+pub data CrowdedBand { one: Edge, other: Edge }
 
-pub data CrowdedSite { carriers: List<Low>, receivers: List<FewPairs> }
+pub fn CrowdedBand.band(self) -> Passband { band(min(@one, @other), max(@one, @other)) }
+
+pub type CrowdedReceiver = List<CrowdedBand> where 1 <= it.size <= 3
+
+pub data CrowdedSite { carriers: List<Low>, receivers: List<CrowdedReceiver> }
   where carriers.size <= 4, receivers.size <= 3
 
-pub fn CrowdedSite.site(self) -> Site {
-  receivers = @receivers.map(pairs => pairs.map(((a, b)) => (Int(min(a, b)), Int(max(a, b)))))
-  scanning_site_of(@carriers, receivers)
+pub fn CrowdedSite.site(self, candidates: [(Int, Passband?)] = []) -> Site {
+  site_of(@carriers, @receivers.map(bands => bands.map(drawn => drawn.band())), candidates)
 }
 
-pub data CrowdedTrial { crowded: CrowdedSite, tries: List<(Low, (Edge, Edge)?)> }
+pub data CrowdedTrial { crowded: CrowdedSite, tries: List<(Low, CrowdedBand?)> }
   where 1 <= tries.size <= 4
 
 pub fn CrowdedTrial.site(self) -> Site {
-  with_tries(
-    @crowded.site(),
-    @tries.map(((hertz, edges)) => (Int(hertz), edges.map(((a, b)) => (Int(a), Int(b))))),
-  )
+  @crowded.site(@tries.map(((hertz, drawn)) => (Int(hertz), drawn?.band())))
 }
 
 // Whether a raised band reaches down, and up, to 1 Hz short of a product that it doesn't hold.
 // Otherwise that edge is on a product that it does.
 pub data Slack { below: Bool, above: Bool }
 
+// A file's high edges must be at least 1,000 Hz. The lowest here is that of a band which ends at 0
+// Hz, and so is raised to `scale - 1`. Any scale above 1,000 would do.
 const scale = 2000
 
 fn raised_band(band: Passband, slack: Slack) -> Passband {

@@ -1,6 +1,6 @@
 import sim
 import tasks
-import ./helpers { CrowdedSite, as_census, site_of }
+import ./helpers { CrowdedSite, as_census, band, site_of }
 import ./model
 
 // Deals every share, and returns their counts without entering them.
@@ -22,7 +22,7 @@ test "counts may arrive in any order, and there's no total until the last" (crow
   expect as_census(try ledger.close()) == model.census(crowded.site(), 9)
 }
 
-fn pair_survey() -> Survey { Survey.new(Scope.whole(site_of([3, 5], [(0, 35)])), 9) }
+fn pair_survey() -> Survey { Survey.new(Scope.whole(site_of([3, 5], [[band(0, 35)]])), 9) }
 
 // Says whether a new ledger for the pair takes these counts without a panic.
 fn accepts(counts: [Counted]) -> Bool {
@@ -50,7 +50,7 @@ test "no share is tallied twice" {
 }
 
 test "the counts of another site or another split aren't tallied" {
-  other_site = each(site_of([3, 6], [(0, 35)]), site_of([3, 5], [(0, 34)]))
+  other_site = each(site_of([3, 6], [[band(0, 35)]]), site_of([3, 5], [[band(0, 34)]]))
   expect accepts(counts_for(pair_survey(), 2)[..1])
   expect not accepts(counts_for(Survey.new(Scope.whole(other_site), 9), 2)[..1])
   expect not accepts(counts_for(pair_survey(), 1)[..1])

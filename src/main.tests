@@ -4,7 +4,8 @@ import sim
 import tasks
 import server/scenarios { CommandResult, run_command, start_command, write_file }
 import ./end_to_end/checks { expect_refusal }
-import ./helpers { file_of, site_of, with_tries }
+import ./helpers { band, file_of, site_of }
+import ./site { Passband }
 
 const pair = "tx A 150000000\ntx B 151000000\nrx R 148990000 149010000\n"
 
@@ -114,7 +115,7 @@ fn main_canceled_after(turns: Int) -> u8 {
 
 test "a census that's cut short exits with 4, and prints no report" with scenarios {
   sim.set_max_delay(0ms)  // So the site is read at once, and the cancel comes in the census.
-  site = file_of(site_of([2, 3, 5, 7, 11], [(0, 99)]))  // Each of its 30 shares takes a turn.
+  site = file_of(site_of([2, 3, 5, 7, 11], [[band(0, 99)]]))  // Each of its 30 shares takes a turn.
   turns = each(5, 10, 20)
   scenarios.run(() => main_canceled_after(turns), autostart: false, () => {
     expect run_command("--tasks 1", input: site)
@@ -126,8 +127,8 @@ test "a ranking that's cut short exits with 4, and prints nothing" with scenario
   sim.set_max_delay(0ms)
 
   // The repeater's band takes 30 shares, and then each candidate takes 42.
-  built = site_of([2000, 3000, 5000, 7000, 11_000], [(0, 99_000)])
-  site = file_of(with_tries(built, [(13_000, (1000, 9000)), (17_000, none)]))
+  candidates: List<(Int, Passband?)> = [(13_000, band(1000, 9000)), (17_000, none)]
+  site = file_of(site_of([2000, 3000, 5000, 7000, 11_000], [[band(0, 99_000)]], candidates))
   turns = each(5, 20, 60, 110)
   scenarios.run(() => main_canceled_after(turns), autostart: false, () => {
     expect run_command("--rank --tasks 1", input: site)

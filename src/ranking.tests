@@ -1,4 +1,5 @@
 import ./model
+import ./product { Order }
 import ./site { Candidate }
 import ./tally { Tally }
 
@@ -23,7 +24,6 @@ test "equals share a rank in the file's order, and the next rank is skipped" {
   expect ranks_of([[3], [], [3], [], [3], [2]]) == [(1, 1), (1, 3), (3, 0), (3, 2), (3, 4), (6, 5)]
 }
 
-type Order = Int where 1 <= it <= 7
 type FewHits = List<Order> where it.size <= 3
 
 test "any candidates get the model's ranks" (hit_orders: List<FewHits>) {

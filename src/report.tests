@@ -1,5 +1,5 @@
 import ./census { Plan, take_census }
-import ./helpers { site_of }
+import ./helpers { band, site_of }
 import ./model { Vector }
 import ./scope { Scope }
 import ./site_file { parse_site }
@@ -9,7 +9,7 @@ fn report_on(site: Site, list_limit: Int) -> Text {
 }
 
 test "a formula has what it adds and then what it subtracts, and the rest are counted" {
-  site = site_of([1, 15, 225, 3375], [(3134, 3134), (3119, 3121), (3584, 3584)])
+  site = site_of([1, 15, 225, 3375], [[band(3134, 3134)], [band(3119, 3121)], [band(3584, 3584)]])
   listed =
     report_on(site, 2).lines().filter(line => { line.contains(" Hz  ") or line.ends_with("more") })
 
@@ -67,7 +67,7 @@ fn work_out_formulas(site: Site) -> List<Vector> {
 // No product of these seven carriers is at zero, so the band takes every shape of formula.
 test "each printed formula works out to the order and the frequency that are printed beside it" {
   carriers = [3, 0, 6, 1, 5, 2, 4].map(power => 15.pow(power))
-  site = site_of(carriers, [(0, Int.max_value())])
+  site = site_of(carriers, [[band(0, Int.max_value())]])
   expect work_out_formulas(site) == model.all_products(carriers.size).sorted()
 }
 

@@ -1,6 +1,6 @@
 import tasks
 import ./census { Interrupted }
-import ./helpers { CrowdedTrial, site_of, vector_of, with_tries }
+import ./helpers { CrowdedTrial, FewTasks, Shallow, band, site_of, vector_of }
 import ./model { NewHits }
 import ./site { max_carrier_hertz }
 
@@ -17,9 +17,6 @@ fn new_hits(site: Site, list_limit: Int, plan: Plan = Plan { task_count: 2 }) ->
 fn expected_hits(site: Site, list_limit: Size) -> List<NewHits> {
   site.candidates.map(candidate => model.new_hits(site, candidate, list_limit))
 }
-
-type FewTasks = Int where 1 <= it <= 9
-type Shallow = Int where 1 <= it <= 3
 
 test "any number of tasks and any split give the model's new hits" (
   trial: CrowdedTrial,
@@ -56,21 +53,20 @@ test "a candidate's hits don't depend on the other candidates" (trial: CrowdedTr
 }
 
 // The repeaters' bands overlap, two are the same, and one is also an existing receiver's.
-fn busy_site() -> Site {
-  with_tries(site_of([3, 5], [(0, 8), (8, 20)]), [
-    (8, (0, 8)),
-    (5, none),
-    (7, (4, 30)),
-    (2, (0, 8)),
-  ])
+fn repeater_site() -> Site {
+  site_of(
+    [3, 5],
+    [[band(0, 8)], [band(8, 20)]],
+    [(8, band(0, 8)), (5, none), (7, band(4, 30)), (2, band(0, 8))],
+  )
 }
 
 test "a list may have room for every hit" {
-  expect new_hits(busy_site(), Int.max_value()) == expected_hits(busy_site(), 10_000)
+  expect new_hits(repeater_site(), Int.max_value()) == expected_hits(repeater_site(), 10_000)
 }
 
 test "products of seven different carriers are hits, with the candidate or without it" {
-  site = with_tries(site_of([31, 17, 5, 23, 17, 40, 9], [(0, 1)]), [(2, (120, 150))])
+  site = site_of([31, 17, 5, 23, 17, 40, 9], [[band(0, 1)]], [(2, band(120, 150))])
   expected = expected_hits(site, 100_000)
   widest = expected[0].listed.filter(((vector, _)) => vector.count(n => n != 0) == 7)
   expect widest.any(((vector, _)) => vector[7] == 0) and widest.any(((vector, _)) => vector[7] != 0)
@@ -79,24 +75,25 @@ test "products of seven different carriers are hits, with the candidate or witho
 
 test "the highest frequencies are exact" {
   top = max_carrier_hertz
-  site = with_tries(site_of([top - 1], [(7 * top, 7 * top), (1, 2)]), [
-    (top, (0, Int.max_value())),
-    (1, (7 * top - 7, 7 * top)),
-  ])
+  site = site_of(
+    [top - 1],
+    [[band(7 * top, 7 * top)], [band(1, 2)]],
+    [(top, band(0, Int.max_value())), (1, band(7 * top - 7, 7 * top))],
+  )
 
   expect new_hits(site, 99) == expected_hits(site, 99)
 }
 
 test "the hits don't depend on the order in which tasks run" {
   plan = Plan { task_count: each(2, 5), split_depth: each(1, 2) }
-  expect simulate(() => new_hits(busy_site(), 9, plan)) == expected_hits(busy_site(), 9)
+  expect simulate(() => new_hits(repeater_site(), 9, plan)) == expected_hits(repeater_site(), 9)
 }
 
 test "a trial that's canceled at any point gives every candidate's hits or none" {
-  expected = expected_hits(busy_site(), 9)
+  expected = expected_hits(repeater_site(), 9)
   for turns in 0..10_000 {
     found = tasks.cancel_when(
-      () => new_hits(busy_site(), 9),
+      () => new_hits(repeater_site(), 9),
       () => for _ in 0..turns { _ = tasks.yield_now() },
     ) catch Interrupted {} {
       continue

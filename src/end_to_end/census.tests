@@ -1,6 +1,6 @@
 // Tests what a census reports.
 import server/scenarios { CommandResult, run_command }
-import ../helpers { CrowdedSite, Slack, raised, site_of }
+import ../helpers { CrowdedSite, Slack, band, raised, site_of }
 import ../main { with_tool }
 import ./checks { expect_model_report, expect_refusal }
 
@@ -59,7 +59,7 @@ test "--list limits the products that are spelled out, and not the counts" with 
 }
 
 test "a list may be one short of the products, or have room for them all" with scenarios {
-  site = site_of([100, 130, 1000], [(1, 70)])  // Five products land.
+  site = site_of([100, 130, 1000], [[band(1, 70)]])  // Five products land.
   with_tool(() => {
     for limit in [1, 4, 5, 6] { expect_model_report("--list {limit}", site, limit) }
     expect_model_report("--list {Int.max_value()}", site, 5)
@@ -69,7 +69,7 @@ test "a list may be one short of the products, or have room for them all" with s
 // Thousands land in the first band, and only products of order 7 in the second.
 test "a site of eight carriers gets the model's report, with ten listed by default" with scenarios {
   carriers = List.filled_by(8, index => 1000 + index)
-  site = site_of(carriers, [(900, 1100), (7021, 7022)])
+  site = site_of(carriers, [[band(900, 1100)], [band(7021, 7022)]])
   with_tool(() => {
     expect_model_report("", site, 10)
     expect_model_report("--list 1000", site, 1000)

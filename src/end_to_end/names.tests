@@ -1,7 +1,7 @@
 // Tests which names are refused, and how the others are printed.
 import unicode
 import server/scenarios { CommandResult, run_command }
-import ../helpers { file_of, site_of, with_tries }
+import ../helpers { band, file_of, site_of }
 import ../main { with_tool }
 import ../model_report { right_to_left_blocks }
 import ../site { Site }
@@ -141,7 +141,8 @@ test "a right-to-left name that only shows as starting with a multiple is accept
 // Every kind of row and heading is in this site's reports. The affixes go on its names in turn.
 fn site_named_with(affixes: [(Text, Text)]) -> Site {
   var site =
-    with_tries(site_of([1000, 1300], [(1, 700), (2000, 2600)]), [(1100, (1, 1000)), (9, none)])
+    site_of([1000, 1300], [[band(1, 700)], [band(2000, 2600)]], [(1100, band(1, 1000)), (9, none)])
+
   var names = List.filled_by(6, at => {
     (before, after) = affixes[at % affixes.size]
     "{before}{at}{after}"

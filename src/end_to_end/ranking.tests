@@ -1,6 +1,6 @@
 // Tests what --rank reports.
 import server/scenarios { CommandResult, run_command, write_file }
-import ../helpers { CrowdedTrial, Slack, raised, site_of, with_tries }
+import ../helpers { CrowdedTrial, Slack, band, raised, site_of }
 import ../main { with_tool }
 import ./checks { expect_model_report, expect_refusal, hilltop }
 
@@ -197,10 +197,9 @@ test "candidates need no transmitters or receivers, and --list 0 leaves the hits
 }
 
 test "a ranking has commas in its counts, and lists ten hits by default" with scenarios {
-  site = site_of(List.filled_by(5, index => 1000 + index), [(900, 1100), (1, 9)])
-  with_tool(
-    () => expect_model_report("--rank", with_tries(site, [(1005, (1, 3100)), (77, none)]), 10)
-  )
+  carriers = List.filled_by(5, index => 1000 + index)
+  site = site_of(carriers, [[band(900, 1100)], [band(1, 9)]], [(1005, band(1, 3100)), (77, none)])
+  with_tool(() => expect_model_report("--rank", site, 10))
 }
 
 test "a site with a wrong line or no candidate gets no ranking" with scenarios {
