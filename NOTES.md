@@ -32,17 +32,7 @@
   subtracting it, a larger multiple before a smaller, and leaving it out comes last. A candidate's
   hits are listed in the same way, and then by receiver.
 - The rank after a shared one is skipped, as in 1, 1, 3.
-- A carrier is from 1 to 1,317,624,576,693,539,401 Hz, so that seven add up within 64 bits. A band's
-  edges are from 0 to 2^63 - 1, and may be equal.
-- A name is one word, with no `#` or control character. A control character that's also invisible,
-  such as a direction mark, is reported as invisible.
-- No two transmitters share a name, nor two receivers, but a transmitter and a receiver may. Of two
-  lines that can't share a name, the later is the wrong one.
-- A transmitter's name can't read as part of a formula. It can't start with `+`, `-` or a multiple
-  such as `2*`, however many digits it has. `D*Star` and `2m-Link` are accepted.
-- A candidate's name and frequency follow a transmitter's rules.
-- `#` starts a comment anywhere on a line. Lines end with LF or CR LF. Any other line break that
-  splits a line, such as a bare CR or U+2028, is refused, even in a comment.
-- The first wrong line stops the run, and is reported by its number. An edge without its partner, or
-  a reversed passband, is reported ahead of a high edge below 1,000 Hz on the same line.
-- A site may have no transmitters or no receivers, even with `--rank`.
+- Of two lines that can't share a name, the later is the wrong one.
+- A control character that's also invisible, such as a direction mark, is reported as invisible.
+- An edge without its partner, or a reversed passband, is reported ahead of a high edge below
+  1,000 Hz on the same line.
