@@ -94,6 +94,7 @@ pub proof fn the_order_of_passbands_changes_no_hit(
   claim is_new_hit(site, candidate, receiver, steps)
     == is_new_hit(other, candidate, receiver, steps)
 
+  // An existing receiver hears the same frequencies, and the candidate's own is untouched.
   a_reordered_site_hears_the_same(
     site,
     other,
